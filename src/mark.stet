@@ -1,0 +1,76 @@
+// What is recorded of one student in one period, and how two such records are merged.
+import ./clock { Minute }
+
+// When two records disagree, the higher rank wins.
+pub table Status | rank: Int {
+  absent         | 0
+  excused        | 1
+  present        | 2
+  late           | 3
+}
+
+// A late mark may have no arrival, since a teacher doesn't always note the time.
+pub data Mark { status: Status, arrival: Minute? = none } where status != :absent or arrival is none
+
+// Whether the mark makes sense in a period with this start. Nobody is late before it has begun.
+pub fn Mark.fits(self, start: Minute) -> Bool {
+  not (@status is :late and @arrival is some(arrival) and arrival < start)
+}
+
+// Returns none unless the student was late at a known time.
+pub fn Mark.late_minutes(self, start: Minute) -> Int? {
+  require @fits(start)
+  claim (result is not none) == (@status is :late and @arrival is not none)
+  claim if result is some(minutes) { minutes >= 0 and @arrival == start + minutes }
+
+  if @status is :late and @arrival is some(arrival) { arrival - start } else { none }
+}
+
+fn earliest(a: Minute?, b: Minute?) -> Minute? {
+  if a is some(first) and b is some(second) { min(first, second) } else { a else b }
+}
+
+// Merges two records of the same student in a period that begins at `start`.
+pub fn merge(a: Mark, b: Mark, start: Minute) -> Mark {
+  require a.fits(start), b.fits(start)
+  claim result.fits(start)
+
+  // Excused beats absent.
+  claim if a.status is :excused and b.status is :absent { result.status is :excused }
+  claim if a.status is :absent and b.status is :excused { result.status is :excused }
+
+  // Two late records stay late, and the earliest recorded arrival is kept.
+  claim if a.status is :late and b.status is :late { result.status is :late }
+  claim if a.arrival is some(given) { result.arrival is some(kept) and kept <= given }
+  claim if b.arrival is some(given) { result.arrival is some(kept) and kept <= given }
+  claim result.arrival == a.arrival or result.arrival == b.arrival
+
+  // The harms: an absence that one system denies, and a status that neither system gave.
+  claim (result.status is :absent) == (a.status is :absent and b.status is :absent)
+  claim if result.status is :excused { a.status is :excused or b.status is :excused }
+  claim if result.status is :late { a.status is :late or b.status is :late }
+
+  status = if a.status.rank >= b.status.rank { a.status } else { b.status }
+  merged = Mark { status, arrival: earliest(a.arrival, b.arrival) }
+
+  // One record says late, but the other has the student there before the period began.
+  if merged.fits(start) { merged } else { Mark { ..merged, status: :present } }
+}
+
+pub proof fn sources_can_be_swapped(a: Mark, b: Mark, start: Minute) {
+  require a.fits(start), b.fits(start)
+  claim merge(a, b, start) == merge(b, a, start)
+}
+
+// With the lemma above, these make the order and the repeats of a file's rows irrelevant.
+pub proof fn grouping_and_repeats_are_ignored(a: Mark, b: Mark, c: Mark, start: Minute) {
+  require a.fits(start), b.fits(start), c.fits(start)
+  claim merge(merge(a, b, start), c, start) == merge(a, merge(b, c, start), start)
+  claim merge(a, a, start) == a
+}
+
+// Whether two systems' records disagree in a way that the office should look at.
+pub fn conflict(a: Mark, b: Mark) -> Bool {
+  if a.status != b.status { return true }
+  a.status is :late and a.arrival is some(first) and b.arrival is some(second) and first != second
+}
