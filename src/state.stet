@@ -5,6 +5,11 @@ import server/store
 import ./clock { Minute }
 
 pub type PeriodName = Text where 1 <= it.size <= 32
+pub type StudentId = Text where 1 <= it.size <= 100
+
+// One student in one period of one day.
+pub data Slot { date: Date, student: StudentId, period: PeriodName }
+pub Slot is Ordered
 
 // A day's bells: when each period starts.
 pub data Schedule { starts: Map<PeriodName, Minute> }

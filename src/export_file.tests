@@ -1,0 +1,74 @@
+const header = "student,date,period,status,arrival\n"
+
+fn rows_in(text: Str) -> List<Text> {
+  contents = read(:front_desk, text)
+  expect contents.problems.is_empty()
+  contents.rows.map(row => {
+    arrival = row.mark.arrival.map(minute => clock.format(minute)) else "-"
+    "{row.line}: {row.slot.student} {row.slot.date} {row.slot.period} {row.mark.status.name} {arrival}"
+  })
+}
+
+fn problems_in(bytes: [u8]) -> List<Text> {
+  read(:front_desk, bytes).problems.map(problem => "{problem.line}: {problem.message}")
+}
+
+expect rows_in(header).is_empty()
+expect rows_in("{header}007,2027-01-07,1,late,8:05\n") == ["2: 007 2027-01-07 1 late 08:05"]
+expect rows_in("{header}s1,2027-01-07,1,late,") == ["2: s1 2027-01-07 1 late -"]
+expect rows_in("{header}s1,2027-01-07,1,absent,00:00") == ["2: s1 2027-01-07 1 absent -"]
+
+test "a spreadsheet's file is read, whatever the order of its columns" {
+  text = "\u{feff}Status,Room, Arrival Time ,Period,Date,Student\r\n"
+    + ",,,,,\r\n"
+    + " Excused ,12,09:10:30,HR,2027-01-07,\"Lee, Zoë\"\r\n"
+  expect rows_in(text) == ["3: Lee, Zoë 2027-01-07 HR excused 09:10"]
+}
+
+test "each bad row is reported with its line" {
+  rows = """
+    ,2027-01-07,1,absent,
+    s1,2027-02-30,1,absent,
+    s1,2027-01-07,1,absent,
+    s1,2027-01-07,,absent,
+    s1,2027-01-07,1,sick,
+    s1,2027-01-07,1,late,1:05 PM
+    s1,2027-01-07,1,"late
+    """
+  expect problems_in("{header}{rows}") == [
+    "2: the student has to be 1 to 100 bytes long",
+    "3: the date has to be written like 2027-01-31",
+    "5: the period has to be 1 to 32 bytes long",
+    "6: the status has to be present, late, absent or excused",
+    "7: the arrival has to be a 24-hour time, such as 08:05",
+    "8: a quote isn't closed",
+  ]
+}
+
+expect problems_in("") == ["1: there is no student column"]
+expect problems_in("student,date,period,status\n") == ["1: there is no arrival column"]
+expect problems_in([0xff, 0xfe]) == ["1: the file isn't UTF-8 text"]
+expect problems_in("student,date,period,status,arrival,arrival_time\n").size == 1
+expect problems_in("{header}s1,2027-01-07,1\n").size == 1
+expect problems_in(header + "x,x,x,x,x\n".repeat(500)).size == 100
+
+test "a file can have 50,000 rows and no more" {
+  row = "s1,2027-01-07,1,absent,\n"
+  expect read(:front_desk, header + row.repeat(50_000)).rows.size == 50_000
+  expect problems_in(header + row.repeat(50_001)) == ["50002: a file can have at most 50000 rows"]
+}
+
+test "a line is never dropped without a problem" (cells: List<(u8, Text)>) {
+  var lines = List<Text>()
+  for (column, value) in cells {
+    var row: List<Text> = ["s1", "2027-01-07", "1", "late", "08:05"]
+    row[column % 5] = value
+    var writer = csv.Writer.for_programs(',')
+    writer.write_row(row)
+    lines.push(writer.take_text())
+  }
+
+  contents = read(:class_register, header + lines.join(""))
+  expect contents.rows.size + contents.problems.size == cells.size
+    or contents.problems.size == max_problems
+}
