@@ -3,6 +3,7 @@ import csv
 import json { Json }
 import time { Date }
 import ./clock
+import ./entry { Source }
 import ./mark { Mark, Status }
 import ./state { PeriodName, Slot, StudentId }
 
@@ -11,9 +12,6 @@ pub const max_rows = 50_000
 pub const max_problems = 100
 const max_columns = 200
 const columns: [Str] = ["student", "date", "period", "status", "arrival"]
-
-// The two systems. Their names are those of the upload form's fields.
-pub type Source = class_register | front_desk
 
 pub data Row { source: Source, line: Int, slot: Slot, mark: Mark }
 pub data Problem is Json { file: Source, line: Int, message: Text }

@@ -3,6 +3,7 @@ import time { Date }
 import server/saved_state
 import server/store
 import ./clock { Minute }
+import ./entry { Entry }
 
 pub type PeriodName = Text where 1 <= it.size <= 32
 pub type StudentId = Text where 1 <= it.size <= 100
@@ -17,17 +18,24 @@ pub data Schedule { starts: Map<PeriodName, Minute> }
 pub type State {
   // Each schedule is in force from its date until the next one's.
   pub schedules: store.Table<Date, Schedule> = store.Table(),
+
+  // The merged register. It grows every school day, so it's kept on disk.
+  pub register: store.Table<Slot, Entry, store.OnDisk> = store.Table(),
 }
 
 pub State is store.Tables
 
 pub const database = saved_state.Database<State>.new()
 
+pub fn State.schedule_on(self, date: Date) -> Schedule? {
+  @schedules.all().through(date).reversed().limit(1).values().first()
+}
+
 pub State is saved_state.Stored {
   keeps_members = true
 
   fn rules(before: State, after: State, edit tx: saved_state.Tx) {
-    State { schedules } = after  // A new table won't compile until it's listed here.
+    State { schedules, register: _ } = after  // A new table won't compile until it's listed here.
 
     tx.guard_rule(
       "there are at most 5,000 schedules",

@@ -1,0 +1,85 @@
+// One line of the merged register: what each system said about a student-period, and their merge.
+import server/store
+import ./clock { Minute }
+import ./mark { conflict, Mark, merge }
+
+// The two systems. Their names are those of the upload form's fields.
+pub type Source = class_register | front_desk
+
+// Each system's own mark is kept, so that a later upload can correct one and keep the other.
+pub type Entry {
+  pub readonly start: Minute,
+  pub readonly class_register: Mark?,
+  pub readonly front_desk: Mark?,
+  pub readonly merged: Mark,
+}
+  claim fits(@class_register, @start) and fits(@front_desk, @start)
+  claim @merged == merge_known(@class_register, @front_desk, @start)
+
+pub Entry is store.Row
+
+fn fits(mark: Mark?, start: Minute) -> Bool { mark?.fits(start) else true }
+
+fn merge_known(a: Mark?, b: Mark?, start: Minute) -> Mark? {
+  if a is some(first) and b is some(second) { merge(first, second, start) } else { a else b }
+}
+
+fn Entry.new(start: Minute, class_register: Mark?, front_desk: Mark?) -> Entry {
+  require fits(class_register, start), fits(front_desk, start)
+
+  merged = merge_known(class_register, front_desk, start) else panic("an entry has a mark")
+  Entry { start, class_register, front_desk, merged }
+}
+
+pub fn Entry.of(source: Source, mark: Mark, start: Minute) -> Entry {
+  require mark.fits(start)
+
+  match source {
+    :class_register => Entry(start, mark, none)
+    :front_desk => Entry(start, none, mark)
+  }
+}
+
+// Combines two entries of one upload. If a file has a student-period twice, both rows count.
+pub fn Entry.combined_with(self, other: Entry) -> Entry {
+  require @start == other.start
+
+  Entry(
+    @start,
+    merge_known(@class_register, other.class_register, @start),
+    merge_known(@front_desk, other.front_desk, @start),
+  )
+}
+
+// Applies a later upload. A system's new mark replaces its old one, which stays if there's none.
+pub fn Entry.updated_by(self, newer: Entry) -> Entry {
+  require @start == newer.start
+
+  Entry(@start, newer.class_register else @class_register, newer.front_desk else @front_desk)
+}
+
+pub fn Entry.late_minutes(self) -> Int? {
+  claim if result is some(minutes) { minutes >= 0 }
+  claim if @class_register is some(Mark { status: :late, arrival: some(first) })
+      and @front_desk is some(Mark { status: :late, arrival: some(second) }) {
+    @merged.arrival == min(first, second) and result == min(first, second) - @start
+  }
+
+  @merged.late_minutes(@start)
+}
+
+pub fn Entry.is_conflict(self) -> Bool {
+  @class_register is some(first) and @front_desk is some(second) and conflict(first, second)
+}
+
+pub proof fn files_can_be_swapped(entry: Entry, swapped: Entry) {
+  require swapped.start == entry.start
+  require swapped.class_register == entry.front_desk, swapped.front_desk == entry.class_register
+  claim swapped.merged == entry.merged
+  claim swapped.is_conflict() == entry.is_conflict()
+}
+
+pub proof fn excused_is_never_absent(entry: Entry) {
+  require entry.class_register?.status == :excused or entry.front_desk?.status == :excused
+  claim entry.merged.status is not :absent
+}

@@ -1,0 +1,22 @@
+const absent = Mark { status: :absent }
+const excused = Mark { status: :excused }
+
+fn late(arrival: Minute) -> Mark { Mark { status: :late, arrival } }
+fn teacher(mark: Mark) -> Entry { Entry.of(:class_register, mark, 480) }
+fn desk(mark: Mark) -> Entry { Entry.of(:front_desk, mark, 480) }
+
+test "two rows from one system are merged, and aren't a conflict" {
+  entry = desk(late(490)).combined_with(desk(late(500)))
+  expect entry.late_minutes() == 10 and not entry.is_conflict()
+}
+
+test "a later upload corrects its own system's mark" {
+  first = teacher(late(485)).combined_with(desk(late(490)))
+  expect first.late_minutes() == 5 and first.is_conflict()
+  corrected = first.updated_by(teacher(late(490)))
+  expect corrected.late_minutes() == 10 and not corrected.is_conflict()
+}
+
+// An excuse outlasts a later upload that has only the other system's absence.
+expect desk(excused).updated_by(teacher(absent)).merged == excused
+expect teacher(excused).updated_by(desk(absent)).merged == excused
