@@ -73,7 +73,7 @@ fn read_row(source: Source, reader: csv.Reader) -> Row {
   period = PeriodName.of(cell(reader, "period"))
     else fail BadRow { message: "the period has to be 1 to 32 bytes long" }
   mark = read_mark(cell(reader, "status"), cell(reader, "arrival"))
-  Row { source, line: reader.line, slot: Slot { date, student, period }, mark }
+  Row { source, line: reader.line, slot: (date, student, period), mark }
 }
 
 fn read_mark(status_cell: Str, arrival_cell: Str) -> Mark {

@@ -5,7 +5,8 @@ fn rows_in(text: Str) -> List<Text> {
   expect contents.problems.is_empty()
   contents.rows.map(row => {
     arrival = row.mark.arrival.map(minute => clock.format(minute)) else "-"
-    "{row.line}: {row.slot.student} {row.slot.date} {row.slot.period} {row.mark.status.name} {arrival}"
+    (date, student, period) = row.slot
+    "{row.line}: {student} {date} {period} {row.mark.status.name} {arrival}"
   })
 }
 

@@ -11,11 +11,13 @@ import server/members
 import server/saved_state
 import server/saved_state_disk
 import ./accounts
+import ./attendance
 import ./schedules
 import ./state { database }
 
 fn add_routes(edit router: http.Router<Text>) {
   accounts.add_routes(edit router)
+  attendance.add_routes(edit router)
   schedules.add_routes(edit router)
   router.health("/healthz", () => true)
 }

@@ -1,4 +1,6 @@
 // These tests run the real server on a simulated network, disk and clock.
+import multipart
+import tasks
 import server/scenarios { Reply, TestClient, anonymous, as_user, kill, start }
 
 with scenarios
@@ -47,5 +49,131 @@ test "a schedule that makes no sense is refused" {
     }
 
     expect admin.get("/schedules").int_at("schedules.size") == 0
+  })
+}
+
+// Uploads
+
+const header = "student,date,period,status,arrival\n"
+
+// Logs the admin in, and sets the usual schedule from the start of 2027.
+fn open_school() -> TestClient {
+  admin = log_in("admin")
+  expect set_schedule(admin, "2027-01-01", usual_periods).status() == 200
+  admin
+}
+
+fn send_files(client: TestClient, files: [(Text, Text)]) -> Reply {
+  var parts = List<multipart.Part>()
+  for (field, rows) in files { parts.push(:file(field, "export.csv", "text/csv", rows)) }
+  form = multipart.encode(parts)
+  client.with_header("content-type", form.content_type)
+    .call_with_bytes("POST", "/uploads", form.body)
+}
+
+fn upload(client: TestClient, register_rows: Str, desk_rows: Str) -> Reply {
+  send_files(client, [
+    ("class_register", header + register_rows),
+    ("front_desk", header + desk_rows),
+  ])
+}
+
+// A page of records, each as its student, period, status and late minutes.
+fn records_in(page: Reply) -> List<Text> {
+  List.filled_by(page.int_at("records.size"), i => {
+    words = ["student", "period", "status"].map(field => page.text_at("records.{i}.{field}"))
+    "{words.join(" ")} {page.json_at("records.{i}.late_minutes")}"
+  })
+}
+
+const teachers_rows = """
+  s1,2027-01-07,1,absent,
+  s2,2027-01-07,1,late,08:15
+  s2,2027-01-07,2,present,
+  s3,2027-01-07,1,absent,
+  """
+
+const desks_rows = """
+  s4,2027-01-07,2,late,09:30
+  s2,2027-01-07,1,late,08:12
+  s1,2027-01-07,1,excused,
+  s3,2027-01-07,1,absent,
+  """
+
+test "two exports are merged, whichever is which" {
+  (first, second) = each((teachers_rows, desks_rows), (desks_rows, teachers_rows))
+  with_server(() => {
+    admin = open_school()
+    expect upload(admin, first, second).body == `{"records":5,"conflicts":2}`
+    expect records_in(admin.get("/register")) == [
+      "s1 1 excused null",
+      "s2 1 late 12",
+      "s2 2 present null",
+      "s3 1 absent null",
+      "s4 2 late 30",
+    ]
+  })
+}
+
+test "the register is read by days and in pages" {
+  with_server(() => {
+    admin = open_school()
+    rows = [4, 5, 6, 7].map(day => "s{day},2027-01-0{day},1,absent,\n").join("")
+    expect upload(admin, rows, "").status() == 200
+    path = "/register?from=2027-01-05&to=2027-01-06&limit=1"
+    first = admin.get(path)
+    second = admin.get("{path}&cursor={first.text_at("next")}")
+    expect records_in(first) + records_in(second) == ["s5 1 absent null", "s6 1 absent null"]
+    expect second.json_at("next") == "null"
+    expect admin.get("/register?from=2027-01-06&to=2027-01-05").status() == 400
+    expect admin.get("/register?from=monday").status() == 400
+  })
+}
+
+test "one bad line refuses the whole upload, and is named" {
+  bad_row = each("s9,2027-01-07,1,sick,", "s9,2027-01-07,7,absent,", "s9,2027-01-07,2,late,1:05")
+  with_server(() => {
+    admin = open_school()
+    refusal = upload(admin, teachers_rows, "{desks_rows}\n{bad_row}")
+    expect refusal.status() == 422 and refusal.int_at("problems.size") == 1
+    expect refusal.text_at("problems.0.file") == "front_desk"
+    expect refusal.int_at("problems.0.line") == 6
+    expect admin.get("/register").int_at("records.size") == 0
+  })
+}
+
+test "an upload needs exactly the two files" {
+  with_server(() => {
+    admin = open_school()
+    for fields in ["class_register", "front_desk front_desk", "class_register front_desk other"] {
+      expect send_files(admin, fields.words().map(field => ("{field}", "{header}"))).status() == 400
+    }
+  })
+}
+
+test "uploads at the same time don't lose each other's records" {
+  with_server(() => {
+    admin = open_school()
+    statuses = simulate(only: [], () => tasks.map_index(2, i => {
+      reply = if i == 0 { upload(admin, teachers_rows, "") } else { upload(admin, "", desks_rows) }
+      reply.status()
+    }))
+
+    expect statuses == [200, 200]
+    records = records_in(admin.get("/register"))
+    expect records.size == 5 and records[..2] == ["s1 1 excused null", "s2 1 late 12"]
+  })
+}
+
+// This runs many times, each with a different crash, power loss or disk fault inside `simulate`.
+test "whatever fails, an upload is saved whole or not at all, and can be sent again" {
+  with_server(() => {
+    admin = open_school()
+    reply = simulate(() => upload(admin, teachers_rows, desks_rows))
+    saved = admin.get("/register").int_at("records.size")
+    expect saved == 5 or (saved == 0 and reply.end is not :status(200))
+
+    expect upload(admin, teachers_rows, desks_rows).status() == 200
+    expect admin.get("/register").int_at("records.size") == 5
   })
 }

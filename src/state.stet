@@ -8,9 +8,8 @@ import ./entry { Entry }
 pub type PeriodName = Text where 1 <= it.size <= 32
 pub type StudentId = Text where 1 <= it.size <= 100
 
-// One student in one period of one day.
-pub data Slot { date: Date, student: StudentId, period: PeriodName }
-pub Slot is Ordered
+// One student in one period of one day. It's a tuple so that the register can be walked by date.
+pub type Slot = (Date, StudentId, PeriodName)
 
 // A day's bells: when each period starts.
 pub data Schedule { starts: Map<PeriodName, Minute> }

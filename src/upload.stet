@@ -1,4 +1,5 @@
 // Merges the rows of an upload into the stored register.
+import json { Json }
 import time { Date }
 import ./clock { Minute }
 import ./entry { Entry }
@@ -8,7 +9,7 @@ import ./state { Schedule, Slot, State }
 pub data Refused { problems: List<Problem> }
 
 // How many student-periods an upload had, and how many of those are now in conflict.
-pub data Summary { records: Int, conflicts: Int }
+pub data Summary is Json { records: Int, conflicts: Int }
 
 // The schedule of each day in an upload that has one.
 type Days = Map<Date, Schedule>
@@ -22,14 +23,17 @@ pub fn apply(edit state: State, rows: [Row]) -> Summary {
 
 fn days_of(state: State, rows: [Row]) -> Days {
   var days = Days()
-  for date in Set.of(rows.map(row => row.slot.date)) {
+  for date in Set.of(rows.map(row => row.slot.0)) {
     if state.schedule_on(date) is some(schedule) { days[date] = schedule }
   }
 
   days
 }
 
-fn start_of(slot: Slot, days: Days) -> Minute? { (try days.get(slot.date)).starts.get(slot.period) }
+fn start_of(slot: Slot, days: Days) -> Minute? {
+  (date, _, period) = slot
+  (try days.get(date)).starts.get(period)
+}
 
 fn problems_with(rows: [Row], days: Days) -> List<Problem> {
   var problems = List<Problem>()
@@ -43,7 +47,7 @@ fn problems_with(rows: [Row], days: Days) -> List<Problem> {
 }
 
 fn problem_with(row: Row, days: Days) -> Text? {
-  Slot { date, period, .. } = row.slot
+  (date, _, period) = row.slot
   if not days.has(date) { return "no schedule is in force on {date}" }
   start = start_of(row.slot, days) else return "the schedule for {date} has no period {period}"
   if row.mark.fits(start) { return none }

@@ -50,7 +50,7 @@ fn Line.row(self) -> Row {
     (_, some(offset)) => @start() + offset
   }
 
-  slot = Slot { date: if @is_monday { monday } else { tuesday }, student: @pupil.name, period: "1" }
+  slot: Slot = (if @is_monday { monday } else { tuesday }, @pupil.name, "1")
   Row { source: @source, line: 2, slot, mark: Mark { status: @status, arrival } }
 }
 

@@ -1,0 +1,125 @@
+// The routes that upload attendance and read it back.
+import error
+import json { Json }
+import multipart
+import time { Date }
+import server/http { Request, Response, SignedIn }
+import server/verbs { Verbs }
+import ./clock
+import ./entry { Entry, Source }
+import ./export_file { max_problems, Problem }
+import ./mark { Mark, Status }
+import ./state { database, Slot }
+import ./upload
+
+pub fn add_routes(edit router: http.Router<Text>) {
+  router.with(http.Options { max_body: 20 << 20, cpu: 10s, time_limit: 120s }, group => {
+    group.write("POST /uploads", receive)
+  })
+
+  router.read("GET /register", list_register)
+}
+
+// Uploading
+
+data Refusal is Json { error: Text, message: Text, problems: List<Problem> }
+
+fn refuse(problems: [Problem]) -> Response {
+  refusal = Refusal {
+    error: "bad_rows",
+    message: "Nothing was saved. Mend these lines, and upload both files again.",
+    problems: problems.first_items(max_problems),
+  }
+
+  http.json(422, json.encode(refusal))
+}
+
+fn read_export(form: multipart.Form, source: Source) -> export_file.Contents {
+  file = form.file(source.name)
+    else fail error.bad_request("the form needs the files class_register and front_desk")
+  export_file.read(source, file.content)
+}
+
+fn receive(caller: SignedIn<Text>, request: Request, form: multipart.Form) -> Response {
+  contents = request.compute(() => {
+    // A third file would be silently left out of the register.
+    error.check(form.files.size <= 2, "the form can have only two files")
+    register = read_export(form, :class_register)
+    desk = read_export(form, :front_desk)
+    Frozen.of(export_file.Contents {
+      rows: register.rows + desk.rows,
+      problems: register.problems + desk.problems,
+    })
+  })
+
+  if not contents.problems.is_empty() { return refuse(contents.problems) }
+  database.write(request, caller, (state, _) => {
+    summary = upload.apply(edit state, contents.rows) catch refused {
+      return refuse(refused.problems)
+    }
+
+    http.json_of(200, summary)
+  })
+}
+
+// Reading
+
+data MarkView { status: Status, arrival: Text? }
+MarkView is Json { writes_null = true }
+
+data RecordView {
+  student: Text,
+  date: Date,
+  period: Text,
+  status: Status,
+  arrival: Text?,
+  late_minutes: Int?,
+  conflict: Bool,
+  class_register: MarkView?,
+  front_desk: MarkView?,
+}
+
+RecordView is Json { writes_null = true }
+
+data RecordsView { records: List<RecordView>, next: Text? }
+RecordsView is Json { writes_null = true }
+
+fn mark_view(mark: Mark) -> MarkView {
+  MarkView { status: mark.status, arrival: mark.arrival.map(minute => clock.format(minute)) }
+}
+
+fn record_view(slot: Slot, entry: Entry) -> RecordView {
+  (date, student, period) = slot
+  MarkView { status, arrival } = mark_view(entry.merged)
+  RecordView {
+    student,
+    date,
+    period,
+    status,
+    arrival,
+    late_minutes: entry.late_minutes(),
+    conflict: entry.is_conflict(),
+    class_register: entry.class_register.map(mark => mark_view(mark)),
+    front_desk: entry.front_desk.map(mark => mark_view(mark)),
+  }
+}
+
+// The days from `from` to `to`, including both.
+data Days is http.Query {
+  from: Date = Date { year: 0, month: 1, day: 1 },
+  to: Date = Date { year: 9999, month: 12, day: 31 },
+}
+
+fn Days.check(self) { error.check(@from <= @to, "from is after to") }
+
+type PageSize = Int where 1 <= it <= 1_000
+data Paging is http.Query { cursor: Text = "", limit: PageSize = 200 }
+
+fn list_register(_: SignedIn<Text>, request: Request, days: Days, paging: Paging) -> RecordsView {
+  days.check()
+  database.read(request, state => {
+    rows = state.register.all().from(days.from).through(days.to)
+    page = rows.page(paging.cursor, paging.limit, (slot, entry) => record_view(slot, entry))
+    RecordsView { records: page.items, next: page.next }
+  })
+}
