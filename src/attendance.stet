@@ -18,6 +18,7 @@ pub fn add_routes(edit router: http.Router<Text>) {
   })
 
   router.read("GET /register", list_register)
+  router.read("GET /conflicts", list_conflicts)
 }
 
 // Uploading
@@ -119,6 +120,15 @@ fn list_register(_: SignedIn<Text>, request: Request, days: Days, paging: Paging
   days.check()
   database.read(request, state => {
     rows = state.register.all().from(days.from).through(days.to)
+    page = rows.page(paging.cursor, paging.limit, (slot, entry) => record_view(slot, entry))
+    RecordsView { records: page.items, next: page.next }
+  })
+}
+
+fn list_conflicts(_: SignedIn<Text>, request: Request, days: Days, paging: Paging) -> RecordsView {
+  days.check()
+  database.read(request, state => {
+    rows = state.register.all_by(it => it.conflicts).from(days.from).through(days.to)
     page = rows.page(paging.cursor, paging.limit, (slot, entry) => record_view(slot, entry))
     RecordsView { records: page.items, next: page.next }
   })

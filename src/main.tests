@@ -177,3 +177,25 @@ test "whatever fails, an upload is saved whole or not at all, and can be sent ag
     expect admin.get("/register").int_at("records.size") == 5
   })
 }
+
+// Conflicts
+
+test "a conflict shows both systems' records, until a correction settles it" {
+  with_server(() => {
+    admin = open_school()
+    expect upload(admin, teachers_rows, desks_rows).status() == 200
+    conflicts = admin.get("/conflicts?from=2027-01-07&to=2027-01-07")
+    expect records_in(conflicts) == ["s1 1 excused null", "s2 1 late 12"]
+    expect conflicts.text_at("records.1.arrival") == "08:12"
+    expect conflicts.json_at("records.1.class_register") == `{"status":"late","arrival":"08:15"}`
+    expect conflicts.json_at("records.1.front_desk") == `{"status":"late","arrival":"08:12"}`
+    expect admin.get("/conflicts?from=2027-01-08").int_at("records.size") == 0
+    expect admin.get("/conflicts?to=2027-01-06").int_at("records.size") == 0
+
+    next = admin.get("/conflicts?limit=1").text_at("next")
+    expect records_in(admin.get("/conflicts?cursor={next}")) == ["s2 1 late 12"]
+
+    expect upload(admin, "s1,2027-01-07,1,excused,", "").status() == 200
+    expect records_in(admin.get("/conflicts")) == ["s2 1 late 12"]
+  })
+}

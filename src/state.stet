@@ -14,12 +14,20 @@ pub type Slot = (Date, StudentId, PeriodName)
 // A day's bells: when each period starts.
 pub data Schedule { starts: Map<PeriodName, Minute> }
 
+pub data RegisterIndexes { conflicts: store.Index<Date> }
+
+pub RegisterIndexes is store.Indexes<Slot, Entry> {
+  fn add_keys(edit self, slot: Slot, entry: Entry) {
+    if entry.is_conflict() { @conflicts.add(slot.0) }
+  }
+}
+
 pub type State {
   // Each schedule is in force from its date until the next one's.
   pub schedules: store.Table<Date, Schedule> = store.Table(),
 
   // The merged register. It grows every school day, so it's kept on disk.
-  pub register: store.Table<Slot, Entry, store.OnDisk> = store.Table(),
+  pub register: store.Table<Slot, Entry, store.OnDisk, RegisterIndexes> = store.Table(),
 }
 
 pub State is store.Tables
