@@ -106,12 +106,12 @@ fn record_view(slot: Slot, entry: Entry) -> RecordView {
 }
 
 // The days from `from` to `to`, including both.
-data Days is http.Query {
+pub data Days is http.Query {
   from: Date = Date { year: 0, month: 1, day: 1 },
   to: Date = Date { year: 9999, month: 12, day: 31 },
 }
 
-fn Days.check(self) { error.check(@from <= @to, "from is after to") }
+pub fn Days.check(self) { error.check(@from <= @to, "from is after to") }
 
 type PageSize = Int where 1 <= it <= 1_000
 data Paging is http.Query { cursor: Text = "", limit: PageSize = 200 }

@@ -12,12 +12,14 @@ import server/saved_state
 import server/saved_state_disk
 import ./accounts
 import ./attendance
+import ./report
 import ./schedules
 import ./state { database }
 
 fn add_routes(edit router: http.Router<Text>) {
   accounts.add_routes(edit router)
   attendance.add_routes(edit router)
+  report.add_routes(edit router)
   schedules.add_routes(edit router)
   router.health("/healthz", () => true)
 }
