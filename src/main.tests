@@ -241,3 +241,53 @@ test "the merged file quotes commas, keeps leading zeros and defuses formulas" {
     ]
   })
 }
+
+// Changing a schedule
+
+const delayed_periods = `[{"name":"1","start":"08:10"},{"name":"2","start":"09:10"}]`
+
+test "each day's late minutes come from the schedule in force on that day" {
+  with_server(() => {
+    admin = open_school()
+    expect set_schedule(admin, "2027-01-06", delayed_periods).status() == 200
+    expect set_schedule(admin, "2027-01-07", usual_periods).status() == 200
+    rows = [5, 6, 7].map(day => "s{day},2027-01-0{day},1,late,08:15\n").join("")
+    expect upload(admin, rows, "").status() == 200
+    expect records_in(admin.get("/register")) == ["s5 1 late 15", "s6 1 late 5", "s7 1 late 15"]
+  })
+}
+
+test "a period can't be moved or dropped on a day that has records" {
+  with_server(() => {
+    admin = open_school()
+    expect upload(admin, teachers_rows, desks_rows).status() == 200
+    for from in ["2027-01-01", "2027-01-06", "2027-01-07"] {
+      expect set_schedule(admin, from, delayed_periods).status() == 409
+      expect set_schedule(admin, from, `[{"name":"1","start":"08:00"}]`).status() == 409
+    }
+
+    expect admin.delete("/schedules/2027-01-01").status() == 409
+
+    // A period can be added, and the days before and after can change.
+    longer_day = usual_periods.replace("]", `,{"name":"3","start":"10:00"}]`)
+    expect set_schedule(admin, "2027-01-07", longer_day).status() == 200
+    expect set_schedule(admin, "2027-01-06", delayed_periods).status() == 200
+    expect set_schedule(admin, "2027-01-08", delayed_periods).status() == 200
+    expect admin.delete("/schedules/2027-01-07").status() == 409
+    expect admin.delete("/schedules/2027-01-08").status() == 204
+    expect admin.delete("/schedules/2027-01-08").status() == 404
+  })
+}
+
+test "an upload that races with a new schedule agrees with the schedule that stays" {
+  with_server(() => {
+    admin = open_school()
+    replies = simulate(only: [], () => tasks.map_index(2, i => {
+      if i == 0 { return set_schedule(admin, "2027-01-07", delayed_periods) }
+      upload(admin, "s1,2027-01-07,1,late,08:15", "")
+    }))
+
+    late_minutes = admin.get("/register").int_at("records.0.late_minutes")
+    expect (replies[0].status(), late_minutes) is (200, 5) | (409, 15)
+  })
+}

@@ -10,6 +10,7 @@ import ./state { database, PeriodName, Schedule }
 pub fn add_routes(edit router: http.Router<Text>) {
   router.read("GET /schedules", list)
   router.write("PUT /schedules/:from", set)
+  router.write("DELETE /schedules/:from", delete)
 }
 
 data Period is Json { name: PeriodName, start: Text }
@@ -42,10 +43,19 @@ fn list(_: SignedIn<Text>, request: Request) -> SchedulesView {
   })
 }
 
+// `State.rules` refuses this and `delete` with 409 if they would move a recorded period.
 fn set(caller: SignedIn<Text>, request: Request, from: Date, new: NewSchedule) -> Response {
   schedule = new.to_schedule()
   database.write(request, caller, (state, _) => {
     state.schedules.put(from, schedule)
     http.json_of(200, view(from, schedule))
+  })
+}
+
+fn delete(caller: SignedIn<Text>, request: Request, from: Date) -> Response {
+  database.write(request, caller, (state, _) => {
+    _ = error.found(state.schedules.get(from))
+    state.schedules.remove(from)
+    http.empty(204)
   })
 }

@@ -38,11 +38,35 @@ pub fn State.schedule_on(self, date: Date) -> Schedule? {
   @schedules.all().through(date).reversed().limit(1).values().first()
 }
 
+// Whether any day has records, from this date until the next schedule takes over.
+fn State.has_records_under(self, from: Date) -> Bool {
+  (first_day, _, _) = @register.all().from(from).limit(1).keys().first() else return false
+  @schedules.all().after(from).through(first_day).count() == 0
+}
+
+// Whether every period that `before` had on this date still starts at the same time.
+fn State.keeps_bells_of(self, before: State, date: Date) -> Bool {
+  was = before.schedule_on(date) else return true
+  now = @schedule_on(date) else return false
+  was.starts.all((period, start) => now.starts.get(period) == start)
+}
+
 pub State is saved_state.Stored {
   keeps_members = true
 
   fn rules(before: State, after: State, edit tx: saved_state.Tx) {
     State { schedules, register: _ } = after  // A new table won't compile until it's listed here.
+
+    // Late minutes are worked out from the start that's stored in each entry.
+    bells_stay = schedules.all_changes(before.schedules, (from, _, _) => {
+      after.keeps_bells_of(before, from) or not after.has_records_under(from)
+    })
+
+    tx.guard_rule(
+      "a period's start can't change on a day that has records",
+      bells_stay,
+      message: "That would move or drop a period on a day that has records. Delete that day first.",
+    )
 
     tx.guard_rule(
       "there are at most 5,000 schedules",
