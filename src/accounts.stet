@@ -1,14 +1,27 @@
-// Logging in and out. Nobody can sign themselves up, since the data is about children.
-import server/http { Anyone, NoLimit, Request, Response, SignedIn }
+// Staff accounts. Nobody can sign themselves up, since the data is about children. The admin comes
+// from the server's settings, and adds the others.
+import json { Json }
+import server/account
+import server/http { Anyone, Created, NoLimit, Reply, Request, Response, SignedIn }
 import server/members
 import server/verbs { Verbs }
-import ./state { database }
+import ./state { admin_role, database }
+
+// The library calls its higher role "staff". Here all members are staff, and that role is the
+// admin.
+pub type Admin = http.Staff<Text>
 
 pub fn add_routes(edit router: http.Router<Text>) {
   router.write("POST /logout", log_out)
+  router.read("GET /staff", list_staff)
+  router.write("DELETE /staff/:id", remove_staff)
 
   // These hash a password, so they get a longer time limit.
-  router.with(members.slow, group => { group.write("POST /login", log_in) })
+  router.with(members.slow, group => {
+    group.write("POST /login", log_in)
+    group.write("POST /password", change_password)
+    group.write("POST /staff", add_staff)
+  })
 }
 
 // server/members limits the rate of this itself.
@@ -18,4 +31,39 @@ fn log_in(_: Anyone<NoLimit>, request: Request) -> Response {
 
 fn log_out(caller: SignedIn<Text>, request: Request) -> Response {
   members.log_out(request, caller, database)
+}
+
+data PasswordChange is Json { old_password: account.Password, new_password: account.Password }
+
+fn change_password(caller: SignedIn<Text>, request: Request, change: PasswordChange) -> Response {
+  PasswordChange { old_password, new_password } = change
+  members.new_password(request, caller, old_password, new_password, database, (_, member) => {
+    member.to_response()
+  })
+}
+
+data NewStaff is Json { name: Text, password: Text }
+data StaffView is Json { id: Text, name: Text, is_admin: Bool }
+data StaffList is Json { staff: List<StaffView> }
+
+fn view(member: members.Member) -> StaffView {
+  StaffView { id: member.id, name: member.name, is_admin: member.role >= admin_role }
+}
+
+fn list_staff(_: Admin) -> StaffList {
+  StaffList { staff: database.members().list().items.map(member => view(member)) }
+}
+
+fn add_staff(admin: Admin, request: Request, new: NewStaff) -> Response {
+  hash = members.hash_password(new.password, database)
+  database.write(request, admin, (_, tx) => {
+    Created(view(members.add_account(edit tx, new.name, hash, database).to_member())).respond()
+  })
+}
+
+fn remove_staff(admin: Admin, request: Request, id: Str) -> Response {
+  database.write(request, admin, (_, tx) => {
+    members.remove_account(edit tx, id, members.as_staff(admin), database)
+    http.empty(204)
+  })
 }

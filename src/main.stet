@@ -14,7 +14,7 @@ import ./accounts
 import ./attendance
 import ./report
 import ./schedules
-import ./state { database }
+import ./state { admin_role, database }
 
 fn add_routes(edit router: http.Router<Text>) {
   accounts.add_routes(edit router)
@@ -32,12 +32,16 @@ fn main() {
   system.private_file_modes()  // so that this machine's other users can't read what it saves
   host = settings.host("HOST") else "127.0.0.1"
   port = settings.port("PORT") else 8080
-  http_config = http.Config { max_body: 65_536 }
+  http_config = http.Config {
+    max_body: 65_536,
+    staff_role: admin_role,
+    logged_params: ["id", "from"],
+  }
 
   // Check the settings first, since opening the data may upgrade it, and that can't be undone.
   http_config.validate(host)
   with saved_state.Store = saved_state_disk.open(database) {
-    members.add_admin_from_env("ADMIN_NAME", "ADMIN_PASSWORD", database)
+    members.add_admin_from_env("ADMIN_NAME", "ADMIN_PASSWORD", database, admin_role)
     cores.each(config.core_count(port), _ => {
       http.serve(
         host,

@@ -1,4 +1,5 @@
 // These tests run the real server on a simulated network, disk and clock.
+import json
 import multipart
 import tasks
 import server/scenarios { Reply, TestClient, anonymous, as_user, kill, start }
@@ -289,5 +290,47 @@ test "an upload that races with a new schedule agrees with the schedule that sta
 
     late_minutes = admin.get("/register").int_at("records.0.late_minutes")
     expect (replies[0].status(), late_minutes) is (200, 5) | (409, 15)
+  })
+}
+
+// Staff
+
+// Returns the new member's id.
+fn hire(admin: TestClient, name: Str) -> Text {
+  new = json.object().put("name", name).put("password", "{name} password").finish()
+  admin.post("/staff", new).text_at("id")
+}
+
+test "staff can work until the admin removes them" {
+  with_server(() => {
+    admin = open_school()
+    id = hire(admin, "ann")
+    ann = log_in("ann")
+    expect upload(ann, teachers_rows, desks_rows).status() == 200
+    expect ann.post("/staff", `{"name":"bo","password":"bo password"}`).status() == 403
+
+    expect admin.delete("/staff/{id}").status() == 204
+    expect ann.get("/register").status() == 401
+    expect admin.get("/register").int_at("records.size") == 5
+    expect admin.get("/staff").int_at("staff.size") == 1
+  })
+}
+
+test "the admin can't remove themselves" {
+  with_server(() => {
+    admin = log_in("admin")
+    id = admin.get("/staff").text_at("staff.0.id")
+    expect admin.delete("/staff/{id}").status() == 403
+  })
+}
+
+test "a new password needs the old one, and ends the old sessions" {
+  with_server(() => {
+    admin = log_in("admin")
+    change = `{"old_password":"admin password","new_password":"something longer"}`
+    expect admin.post("/password", change.replace("admin", "wrong")).status() == 403
+    renewed = as_user("admin").with_login(admin.post("/password", change))
+    expect admin.get("/register").status() == 401
+    expect renewed.get("/register").status() == 200
   })
 }

@@ -5,6 +5,8 @@ import server/store
 import ./clock { Minute }
 import ./entry { Entry }
 
+pub const admin_role = 1
+
 pub type PeriodName = Text where 1 <= it.size <= 32
 pub type StudentId = Text where 1 <= it.size <= 100
 
