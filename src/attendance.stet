@@ -8,13 +8,16 @@ import server/verbs { Verbs }
 import ./clock
 import ./entry { Entry, Source }
 import ./export_file { max_problems, Problem }
+import ./keys
 import ./mark { Mark, Status }
 import ./state { database, Slot }
 import ./upload
 
+const upload_limits = http.Options { max_body: 20 << 20, cpu: 10s, time_limit: 120s }
+
 pub fn add_routes(edit router: http.Router<Text>) {
-  router.with(http.Options { max_body: 20 << 20, cpu: 10s, time_limit: 120s }, group => {
-    group.write("POST /uploads", receive)
+  router.with(keys.open_to_scripts, scripts => {
+    scripts.with(upload_limits, group => group.write("POST /uploads", receive))
   })
 
   router.read("GET /register", list_register)

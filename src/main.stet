@@ -12,6 +12,7 @@ import server/saved_state
 import server/saved_state_disk
 import ./accounts
 import ./attendance
+import ./keys
 import ./report
 import ./schedules
 import ./state { admin_role, database }
@@ -19,6 +20,7 @@ import ./state { admin_role, database }
 fn add_routes(edit router: http.Router<Text>) {
   accounts.add_routes(edit router)
   attendance.add_routes(edit router)
+  keys.add_routes(edit router)
   report.add_routes(edit router)
   schedules.add_routes(edit router)
   router.health("/healthz", () => true)

@@ -334,3 +334,40 @@ test "a new password needs the old one, and ends the old sessions" {
     expect renewed.get("/register").status() == 200
   })
 }
+
+// District scripts
+
+// Returns a client that sends a new key, and that key's id.
+fn new_script(admin: TestClient, label: Str) -> (TestClient, Text) {
+  made = admin.post(
+    "/keys",
+    json.object().put("label", label).put("password", "admin password").finish(),
+  )
+  (as_user(label).with_header("authorization", "Bearer {made.text_at("key")}"), made.text_at("id"))
+}
+
+test "a script uploads and downloads with a key, until it's revoked" {
+  with_server(() => {
+    admin = open_school()
+    (script, id) = new_script(admin, "nightly")
+    expect upload(script, teachers_rows, desks_rows).status() == 200
+    expect script.get("/register.csv").body.lines().size == 6
+    expect script.get("/conflicts").status() == 401
+    expect admin.get("/keys").text_at("keys.0.label") == "nightly"
+
+    expect admin.delete("/keys/{id}").status() == 204
+    expect upload(script, teachers_rows, desks_rows).status() == 401
+    expect script.get("/register.csv").status() == 401
+  })
+}
+
+test "a key needs the admin's password, and outlasts a change of it" {
+  with_server(() => {
+    admin = open_school()
+    expect admin.post("/keys", `{"label":"nightly","password":"a wrong guess"}`).status() == 403
+    (script, _) = new_script(admin, "nightly")
+    change = `{"old_password":"admin password","new_password":"something longer"}`
+    expect admin.post("/password", change).status() == 200
+    expect upload(script, teachers_rows, desks_rows).status() == 200
+  })
+}

@@ -7,10 +7,13 @@ import server/verbs { Verbs }
 import ./attendance { Days }
 import ./clock
 import ./entry { Entry }
+import ./keys
 import ./state { database, Slot }
 
 pub fn add_routes(edit router: http.Router<Text>) {
-  router.with(exports.long, group => group.stream("GET /register.csv", download))
+  router.with(keys.open_to_scripts, scripts => {
+    scripts.with(exports.long, group => group.stream("GET /register.csv", download))
+  })
 }
 
 const header: [Text] = ["student", "date", "period", "status", "arrival", "late_minutes"]
@@ -39,7 +42,7 @@ fn download(caller: SignedIn<Text>, edit out: http.Stream, days: Days) {
         for cell in cells_of(slot, entry) { cells.write_cell(cell) }
       })
     },
-    () => database.members().get(caller.id) is not none,
+    () => keys.has_access(caller),
     edit out,
   )
 }
