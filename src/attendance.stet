@@ -5,6 +5,7 @@ import multipart
 import time { Date }
 import server/http { Request, Response, SignedIn }
 import server/verbs { Verbs }
+import ./accounts { Admin }
 import ./clock
 import ./entry { Entry, Source }
 import ./export_file { max_problems, Problem }
@@ -22,6 +23,7 @@ pub fn add_routes(edit router: http.Router<Text>) {
 
   router.read("GET /register", list_register)
   router.read("GET /conflicts", list_conflicts)
+  router.with(http.Options { cpu: 10s }, group => group.write("DELETE /register/:date", delete_day))
 }
 
 // Uploading
@@ -63,6 +65,14 @@ fn receive(caller: SignedIn<Text>, request: Request, form: multipart.Form) -> Re
     }
 
     http.json_of(200, summary)
+  })
+}
+
+// An upload never removes a record, so this is the way to undo a wrong student, date or schedule.
+fn delete_day(admin: Admin, request: Request, date: Date) -> Response {
+  database.write(request, admin, (state, _) => {
+    if state.register.remove_range(:under(date)).is_empty() { fail error.not_found() }
+    http.empty(204)
   })
 }
 

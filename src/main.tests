@@ -371,3 +371,20 @@ test "a key needs the admin's password, and outlasts a change of it" {
     expect upload(script, teachers_rows, desks_rows).status() == 200
   })
 }
+
+// Undoing a day
+
+test "a day that was merged under the wrong schedule can be deleted and done again" {
+  with_server(() => {
+    admin = open_school()
+    expect upload(admin, "s9,2027-01-06,1,absent,\n{teachers_rows}", desks_rows).status() == 200
+    expect admin.delete("/register/2027-01-07").status() == 204
+    expect admin.delete("/register/2027-01-07").status() == 404
+    expect records_in(admin.get("/register")) == ["s9 1 absent null"]
+    expect admin.get("/conflicts").int_at("records.size") == 0
+
+    expect set_schedule(admin, "2027-01-07", delayed_periods).status() == 200
+    expect upload(admin, teachers_rows, desks_rows).status() == 200
+    expect records_in(admin.get("/conflicts")) == ["s1 1 excused null", "s2 1 late 2"]
+  })
+}

@@ -57,7 +57,11 @@ pub State is saved_state.Stored {
   keeps_members = true
 
   fn rules(before: State, after: State, edit tx: saved_state.Tx) {
-    State { schedules, register: _ } = after  // A new table won't compile until it's listed here.
+    State { schedules, register } = after  // A new table won't compile until it's listed here.
+
+    none_lost = tx.role >= admin_role
+      or register.all_changes(before.register, (_, _, entry) => entry is not none)
+    tx.guard_rule("only the admin can remove a record", none_lost)
 
     // Late minutes are worked out from the start that's stored in each entry.
     bells_stay = schedules.all_changes(before.schedules, (from, _, _) => {

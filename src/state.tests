@@ -1,7 +1,8 @@
 // These tests break each rule in `State.rules` on purpose, since the routes never do.
+import ./mark { Mark }
 
-fn is_allowed(before: State, make_edit: fn(edit State)) -> Bool {
-  var after = copy before, tx = saved_state.fake_tx("ann", Moment.epoch())
+fn is_allowed(before: State, role: Int, make_edit: fn(edit State)) -> Bool {
+  var after = copy before, tx = saved_state.fake_tx("ann", Moment.epoch(), role)
   make_edit(edit after)
   saved_state.run_rules(before, after, edit tx)
   tx.broken_rule is none
@@ -14,6 +15,14 @@ fn add_schedules(edit state: State, count: u16) {
 }
 
 test "there are at most 5,000 schedules" {
-  expect is_allowed(State {}, state => add_schedules(edit state, 5_000))
-  expect not is_allowed(State {}, state => add_schedules(edit state, 5_001))
+  expect is_allowed(State {}, 0, state => add_schedules(edit state, 5_000))
+  expect not is_allowed(State {}, 0, state => add_schedules(edit state, 5_001))
+}
+
+test "only the admin can remove a record" {
+  slot: Slot = (Date.from_day_number(0), "s1", "1")
+  var before = State {}
+  before.register.put(slot, Entry.of(:front_desk, Mark { status: :excused }, 480))
+  expect is_allowed(before, admin_role, state => state.register.remove(slot))
+  expect not is_allowed(before, 0, state => state.register.remove(slot))
 }
