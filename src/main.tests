@@ -2,6 +2,8 @@
 import json
 import multipart
 import tasks
+import server/access_test { Customer }
+import server/request_search
 import server/scenarios { Reply, TestClient, anonymous, as_user, kill, start }
 
 with scenarios
@@ -387,4 +389,48 @@ test "a day that was merged under the wrong schedule can be deleted and done aga
     expect upload(admin, teachers_rows, desks_rows).status() == 200
     expect records_in(admin.get("/conflicts")) == ["s1 1 excused null", "s2 1 late 2"]
   })
+}
+
+// Every route
+
+// Everyone works for the same school, so the two customers that the tests ask for share everything.
+fn set_up_customer(name: Str) -> Customer {
+  admin = open_school()
+  _ = hire(admin, name)
+  spare_id = hire(admin, "{name}-spare")
+  clerk = log_in(name)
+  (script, _) = new_script(admin, "{name}-script")
+  (revoked, revoked_id) = new_script(admin, "{name}-revoked")
+  expect upload(clerk, "{name},2027-01-07,1,absent,", "{name},2027-01-07,1,excused,").status()
+    == 200
+
+  // The records fall under this schedule, which leaves the first one free to be deleted.
+  expect set_schedule(admin, "2027-01-07", usual_periods).status() == 200
+  change = json.object()
+    .put("old_password", "{name}-spare password")
+    .put("new_password", "something longer")
+  spare =
+    as_user("{name}-spare").with_login(log_in("{name}-spare").post("/password", change.finish()))
+  expect admin.delete("/staff/{spare_id}").status() == 204
+  expect admin.delete("/keys/{revoked_id}").status() == 204
+  Customer {
+    people: [admin, clerk, script],
+    refused: [
+      (clerk, "/staff/*"),
+      (clerk, "/keys/*"),
+      (clerk, "DELETE /register/*"),
+      (script, "/* except /uploads /register.csv /login /healthz"),
+      (spare, "/* except /login /healthz"),
+      (revoked, "/* except /login /healthz"),
+    ],
+  }
+}
+
+test "each route refuses those who may not use it" {
+  set_time_limit(5m)
+  access_test.run(with_server, set_up_customer, [:shared("/*")])
+}
+
+test "no sequence of requests breaks a rule or gets a 500" (seed: request_search.Seed) {
+  request_search.run(with_server, seed, set_up_customer)
 }
