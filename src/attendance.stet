@@ -14,7 +14,7 @@ import ./mark { Mark, Status }
 import ./state { database, Slot }
 import ./upload
 
-const upload_limits = http.Options { max_body: 20 << 20, cpu: 10s, time_limit: 120s }
+const upload_limits = http.Options { max_body: 20 << 20, cpu: 20s, time_limit: 120s }
 
 pub fn add_routes(edit router: http.Router<Text>) {
   router.with(keys.open_to_scripts, scripts => {
@@ -23,7 +23,7 @@ pub fn add_routes(edit router: http.Router<Text>) {
 
   router.read("GET /register", list_register)
   router.read("GET /conflicts", list_conflicts)
-  router.with(http.Options { cpu: 10s }, group => group.write("DELETE /register/:date", delete_day))
+  router.with(http.Options { cpu: 20s }, group => group.write("DELETE /register/:date", delete_day))
 }
 
 // Uploading

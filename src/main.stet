@@ -37,7 +37,7 @@ fn main() {
   http_config = http.Config {
     max_body: 65_536,
     staff_role: admin_role,
-    logged_params: ["id", "from"],
+    logged_params: ["id", "from", "date"],
   }
 
   // Check the settings first, since opening the data may upgrade it, and that can't be undone.

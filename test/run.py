@@ -3,12 +3,15 @@
 
 It starts in an empty folder, with the program's path in PROGRAM and a free port in PORT and URL.
 """
+import csv
+import io
 import json
 import os
 import subprocess
 import urllib.error
 import urllib.request
 
+MAX_ROWS = 50_000
 ADMIN = {"name": "admin", "password": "a long password"}
 
 
@@ -39,16 +42,57 @@ def ok(reply):
     return json.loads(body)
 
 
+def upload(token, register_rows, desk_rows):
+    body = ""
+    for field, rows in (("class_register", register_rows), ("front_desk", desk_rows)):
+        body += f'--edge\r\nContent-Disposition: form-data; name="{field}"; filename="a.csv"\r\n\r\n'
+        body += "student,date,period,status,arrival\n" + "".join(rows) + "\r\n"
+    body += "--edge--\r\n"
+    return call("POST", "/uploads", token, body.encode(), "multipart/form-data; boundary=edge")
+
+
+def slot(number):
+    """A student-period with the longest names that are allowed."""
+    return [f"{number // 100:0100}", "2027-01-07", f"{number % 100:032}"]
+
+
+def late_rows(numbers, arrival):
+    return [",".join(slot(number)) + f",late,{arrival}\n" for number in numbers]
+
+
+def merged_file(token):
+    status, body = call("GET", "/register.csv", token)
+    assert status == 200, body
+    return list(csv.reader(io.StringIO(body.decode("utf-8-sig"))))[1:]
+
+
 server = start()
 try:
     admin = ok(call("POST", "/login", body=ADMIN))["token"]
+    key = ok(call("POST", "/keys", admin, {"label": "nightly", "password": ADMIN["password"]}))["key"]
     periods = [{"name": f"{n:032}", "start": "08:00"} for n in range(100)]
     ok(call("PUT", "/schedules/2027-01-01", admin, {"periods": periods}))
+
+    # The largest upload, with no student-period in both files. Then the same with the files swapped,
+    # which changes every record and puts it in conflict.
+    first, second = range(MAX_ROWS), range(MAX_ROWS, 2 * MAX_ROWS)
+    summary = ok(upload(key, late_rows(first, "08:20"), late_rows(second, "08:20")))
+    assert summary == {"records": 2 * MAX_ROWS, "conflicts": 0}, summary
+    summary = ok(upload(key, late_rows(second, "08:07"), late_rows(first, "08:07")))
+    assert summary == {"records": 2 * MAX_ROWS, "conflicts": 2 * MAX_ROWS}, summary
+    assert upload(key, late_rows(range(MAX_ROWS + 1), "08:01"), [])[0] == 422
 
     server.kill()
     server.wait()
     server = start()
     assert ok(call("GET", "/schedules", admin))["schedules"][0]["periods"] == periods
+    assert merged_file(key) == [slot(n) + ["late", "08:07", "7"] for n in range(2 * MAX_ROWS)]
+    for path in ("/register", "/conflicts"):
+        assert len(ok(call("GET", f"{path}?limit=1000", admin))["records"]) == 1000
+
+    assert call("DELETE", "/register/2027-01-07", admin)[0] == 204
+    assert merged_file(key) == []
+    assert ok(call("GET", "/conflicts", admin))["records"] == []
 
     server.terminate()
     assert server.wait(30) == 0, "the server didn't stop cleanly"
