@@ -7,14 +7,16 @@ import ./mark { conflict, Mark, merge }
 pub type Source = class_register | front_desk
 
 // Each system's own mark is kept, so that a later upload can correct one and keep the other.
+// Stored entries are checked as they're read, so a change to `merge` needs an upgrade for them.
 pub type Entry {
   pub readonly start: Minute,
   pub readonly class_register: Mark?,
   pub readonly front_desk: Mark?,
   pub readonly merged: Mark,
 }
-  claim fits(@class_register, @start) and fits(@front_desk, @start)
-  claim @merged == merge_known(@class_register, @front_desk, @start)
+  where fits(class_register, start)
+    and fits(front_desk, start)
+    and merged == merge_known(class_register, front_desk, start)
 
 pub Entry is store.Row
 

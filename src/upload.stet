@@ -2,8 +2,9 @@
 import json { Json }
 import time { Date }
 import ./clock { Minute }
-import ./entry { Entry }
+import ./entry { Entry, Source }
 import ./export_file { max_problems, Problem, Row }
+import ./mark { Mark }
 import ./state { Schedule, Slot, State }
 
 pub data Refused { problems: List<Problem> }
@@ -14,7 +15,34 @@ pub data Summary is Json { records: Int, conflicts: Int }
 // The schedule of each day in an upload that has one.
 type Days = Map<Date, Schedule>
 
+// Whether a merged or a system's mark takes a row into account: the student isn't absent if the row
+// says otherwise, and hasn't arrived later than the row says.
+spec fn honors(kept: Mark?, given: Mark) -> Bool {
+  kept is some(mark)
+    and (given.status is :absent or mark.status is not :absent)
+    and (if given.arrival is some(time) { mark.arrival is some(earliest) and earliest <= time })
+}
+
+spec fn mark_from(entry: Entry?, source: Source) -> Mark? {
+  match source {
+    :class_register => (try entry).class_register
+    :front_desk => (try entry).front_desk
+  }
+}
+
 pub fn apply(edit state: State, rows: [Row]) -> Summary {
+  // Every row is in the register afterward. A slot is the table's key, so it's there only once.
+  claim if succeeds {
+    every row in rows { honors(state.register.row(row.slot)?.merged, row.mark) }
+  }
+
+  // Nothing else is added, changed or removed.
+  claim every slot: Slot {
+    if fails or not rows.any(row => row.slot == slot) {
+      identical(state.register.row(slot), (old state).register.row(slot))
+    }
+  }
+
   days = days_of(state, rows)
   problems = problems_with(rows, days)
   if not problems.is_empty() { fail Refused { problems } }
@@ -55,8 +83,20 @@ fn problem_with(row: Row, days: Days) -> Text? {
 }
 
 fn entries_of(rows: [Row], days: Days) -> Map<Slot, Entry> {
+  claim every row in rows {
+    honors(mark_from(result.get(row.slot), row.source), row.mark)
+  }
+
+  claim every slot, _ in result { rows.any(row => row.slot == slot) }
+
   var entries = Map<Slot, Entry>()
-  for row in rows {
+  for done, row in rows {
+    invariant every earlier in rows[..done] {
+      honors(mark_from(entries.get(earlier.slot), earlier.source), earlier.mark)
+    }
+
+    invariant every slot, _ in entries { rows.any(any_row => any_row.slot == slot) }
+
     start = start_of(row.slot, days) else panic("a row without a start was refused")
     entry = Entry.of(row.source, row.mark, start)
     entries[row.slot] = entries.get(row.slot)?.combined_with(entry) else entry
@@ -65,14 +105,43 @@ fn entries_of(rows: [Row], days: Days) -> Map<Slot, Entry> {
   entries
 }
 
+spec fn has_marks_of(stored: Entry?, uploaded: Entry) -> Bool {
+  stored is some(entry)
+    and (uploaded.class_register is none or entry.class_register == uploaded.class_register)
+    and (uploaded.front_desk is none or entry.front_desk == uploaded.front_desk)
+}
+
 fn save(edit state: State, entries: Map<Slot, Entry>) -> Summary {
+  claim every slot, uploaded in entries { has_marks_of(state.register.row(slot), uploaded) }
+  claim every slot: Slot {
+    entries.has(slot) or identical(state.register.row(slot), (old state).register.row(slot))
+  }
+
   var conflicts = 0
   for slot, uploaded in entries {
-    stored = state.register.get(slot)
-    entry = stored?.updated_by(uploaded) else uploaded
-    if stored != entry { state.register.put(slot, entry) }
-    if entry.is_conflict() { conflicts += 1 }
+    invariant every done, given in entries {
+      _rest.has(done) or has_marks_of(state.register.row(done), given)
+    }
+
+    invariant every other: Slot {
+      entries.has(other) or identical(state.register.row(other), (old state).register.row(other))
+    }
+
+    if save_entry(edit state, slot, uploaded).is_conflict() { conflicts += 1 }
   }
 
   Summary { records: entries.size, conflicts }
+}
+
+// Returns the entry as it now stands.
+fn save_entry(edit state: State, slot: Slot, uploaded: Entry) -> Entry {
+  claim has_marks_of(state.register.row(slot), uploaded)
+  claim every other: Slot {
+    other == slot or identical(state.register.row(other), (old state).register.row(other))
+  }
+
+  stored = state.register.get(slot)
+  entry = stored?.updated_by(uploaded) else uploaded
+  if stored != entry { state.register.put(slot, entry) }
+  entry
 }

@@ -1,5 +1,4 @@
-import ./entry { Source }
-import ./mark { Mark, Status }
+import ./mark { Status }
 
 const monday = Date { year: 2027, month: 1, day: 4 }
 const tuesday = Date { year: 2027, month: 1, day: 5 }
