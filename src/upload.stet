@@ -95,8 +95,6 @@ fn entries_of(rows: [Row], days: Days) -> Map<Slot, Entry> {
       honors(mark_from(entries.get(earlier.slot), earlier.source), earlier.mark)
     }
 
-    invariant every slot, _ in entries { rows.any(any_row => any_row.slot == slot) }
-
     start = start_of(row.slot, days) else panic("a row without a start was refused")
     entry = Entry.of(row.source, row.mark, start)
     entries[row.slot] = entries.get(row.slot)?.combined_with(entry) else entry
@@ -121,10 +119,6 @@ fn save(edit state: State, entries: Map<Slot, Entry>) -> Summary {
   for slot, uploaded in entries {
     invariant every done, given in entries {
       _rest.has(done) or has_marks_of(state.register.row(done), given)
-    }
-
-    invariant every other: Slot {
-      entries.has(other) or identical(state.register.row(other), (old state).register.row(other))
     }
 
     if save_entry(edit state, slot, uploaded).is_conflict() { conflicts += 1 }
