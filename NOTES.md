@@ -29,3 +29,24 @@ Each has the answer that the program gives today.
 4. Every student-period in either file is in the merged register exactly once.
 5. An upload is saved whole or not at all, and one that was acknowledged is never lost.
 6. Only the school's staff, and scripts with a live key, can see or change attendance.
+
+## Other rules
+- Students and periods are matched exactly, once the spaces around them are trimmed. So `007` isn't
+  `7`, and `S1` isn't `s1`. Statuses and column names ignore case, and extra columns are ignored.
+- A student's id can have 100 bytes, a period's name 32 and a file 200 columns. A schedule can have
+  100 periods, and there can be 5,000 schedules.
+- Both files have to be sent, but either may have only its header. Blank rows are skipped.
+- If one file has a student-period twice, its rows are merged by the same precedence.
+- Seconds in a time are dropped. A late arrival in the period's first minute is 0 minutes late.
+- A late row may have no arrival. If neither system has one, the late minutes are empty.
+- Only a late record has late minutes, even if another has an arrival after the period's start.
+- A row is refused if no schedule is in force on its date, or that schedule lacks its period.
+- An upload never removes a record, even if a system has since dropped that row. The admin can delete
+  the day, which is then uploaded again.
+- Moving or dropping a period on a day that has records gets 409, until that day is deleted.
+- Records are in order of date, student and period, and the last two are sorted as text.
+- The merged file is made for spreadsheets. It begins with a byte-order mark, and a cell that could
+  run as a formula gets a `'` in front.
+- A key belongs to the school, and works until it's revoked. Making one needs the admin's password.
+- The admin can't be removed. To replace a forgotten password, they remove that member and add them
+  again.
