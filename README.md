@@ -59,7 +59,8 @@ The merged file and the two lists take `from` and `to` dates, which are optional
 
 An export is UTF-8 CSV with the columns `student`, `date`, `period`, `status` and `arrival` (or
 `arrival time`), in any order. Dates look like 2027-01-07, and times are on the 24-hour clock. A file
-can have 50,000 rows, and an upload 20 MiB.
+can have 50,000 rows, and an upload 20 MiB. One download can be 128 MiB, which is over a year for
+2,000 students. Past that it gets 422, so ask for fewer days.
 
 ## What's proved, and what's tested
 

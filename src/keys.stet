@@ -3,7 +3,7 @@
 import json { Json }
 import server/account
 import server/api_keys
-import server/http { Request, Response, SignedIn }
+import server/http { Request, Response }
 import server/members
 import server/verbs { Verbs }
 import ./accounts { Admin }
@@ -13,12 +13,6 @@ const team = "district"
 
 // A key works only on the routes under these options. Staff can use those too.
 pub const open_to_scripts = http.Options { caller_kinds: ["_", "team_key"] }
-
-// Whether the caller is still on the staff, or their key is still live.
-pub fn has_access(caller: SignedIn<Text>) -> Bool {
-  all = database.members()
-  all.get(caller.id) is not none or api_keys.team_of(all, caller) is not none
-}
 
 pub fn add_routes(edit router: http.Router<Text>) {
   router.with(members.slow, group => group.write("POST /keys", create))

@@ -1,18 +1,22 @@
 // The merged file for the district's report.
 import csv
-import server/exports
-import server/http { SignedIn }
+import error
+import server/http { Request, Response, SignedIn }
 import server/sheets
 import server/verbs { Verbs }
 import ./attendance { Days }
 import ./clock
 import ./entry { Entry }
 import ./keys
-import ./state { database, Slot }
+import ./state { database, Slot, State }
+
+// The file is built in memory. A year of 2,000 students with eight periods a day is about 85 MB.
+const max_file_bytes = 128 << 20
+const download_limits = http.Options { memory: 768 << 20, time_limit: 120s }
 
 pub fn add_routes(edit router: http.Router<Text>) {
   router.with(keys.open_to_scripts, scripts => {
-    scripts.with(exports.long, group => group.stream("GET /register.csv", download))
+    scripts.with(download_limits, group => group.read("GET /register.csv", download))
   })
 }
 
@@ -25,24 +29,27 @@ fn cells_of(slot: Slot, entry: Entry) -> List<Text> {
   [student, "{date}", period, entry.merged.status.name, arrival, late_minutes]
 }
 
-fn download(caller: SignedIn<Text>, edit out: http.Stream, days: Days) {
-  days.check()
-
-  // People open this in a spreadsheet, which mustn't run an uploaded cell as a formula.
+// People open this in a spreadsheet, which mustn't run an uploaded cell as a formula.
+fn sheet_of(state: State, days: Days, max_bytes: Int) -> csv.Writer {
   var sheet = csv.Writer.for_people(',')
   sheet.write_row(header)
-  sheets.send(
-    database.upload_folder().path,
-    caller.id,
-    exports.File { name: "attendance.csv" },
-    take sheet,
-    database.state(),
-    (state, rows) => {
-      rows.of(state.register.all().from(days.from).through(days.to), (slot, entry, cells) => {
-        for cell in cells_of(slot, entry) { cells.write_cell(cell) }
-      })
-    },
-    () => keys.has_access(caller),
-    edit out,
-  )
+  for row in state.register.all().from(days.from).through(days.to) {
+    sheet.write_row(cells_of(row.key(), row.value()))
+    if sheet.pending_bytes() > max_bytes {
+      fail error.new(
+        422,
+        "the file would be too large, so ask for fewer days",
+        code: "too_many_days",
+      )
+    }
+  }
+
+  sheet
+}
+
+fn download(_: SignedIn<Text>, request: Request, days: Days) -> Response {
+  days.check()
+  database.read(request, state => {
+    sheets.download("attendance.csv", sheet_of(state, days, max_file_bytes))
+  })
 }
