@@ -1,4 +1,6 @@
 // The stored data, and the rules that every change to it has to follow.
+part proofs/state
+
 import time { Date }
 import server/saved_state
 import server/store
@@ -36,8 +38,37 @@ pub State is store.Tables
 
 pub const database = saved_state.Database<State>.new()
 
+// The date of the schedule that's in force on a day, which is the latest that isn't after it.
+spec fn in_force_since(schedules: store.Table<Date, Schedule>, date: Date) -> Date? {
+  opaque
+
+  claim if result is some(from) { from <= date and schedules.row(from) is not none }
+  claim every other: Date {
+    if other <= date and schedules.row(other) is not none { result is some(from) and other <= from }
+  }
+
+  latest_of(schedules.contents().keys().filter(from => from <= date))
+}
+
+spec fn latest_of(dates: [Date]) -> Date? {
+  claim if result is some(latest) { dates.has(latest) }
+  claim every date in dates { result is some(latest) and date <= latest }
+
+  last = try dates.last()
+  if latest_of(dates[..dates.size - 1]) is some(other) and last < other { other } else { last }
+}
+
+pub spec fn State.in_force_on(self, date: Date) -> Schedule? {
+  @schedules.row(try in_force_since(@schedules, date))
+}
+
 pub fn State.schedule_on(self, date: Date) -> Schedule? {
-  @schedules.all().through(date).reversed().limit(1).values().first()
+  claim identical(result, @in_force_on(date))
+
+  proof walks_compare_dates(date)
+  from = @schedules.all().through(date).reversed().limit(1).keys().first()
+  prove from == in_force_since(@schedules, date)
+  @schedules.get(try from)
 }
 
 // Whether any day has records, from this date until the next schedule takes over.

@@ -1,0 +1,35 @@
+// Lemmas for the claims in state.stet.
+part of state
+
+spec fn day_bound(date: Date) -> store.Prefix<Date> { date }
+spec fn slot_bound(date: Date) -> store.Prefix<Slot> { date }
+
+// The store compares dates by their day numbers, which agree with the calendar.
+proof fn day_is_compared(day: Date, date: Date) {
+  claim day_bound(date).follows(day) == (day < date)
+  claim day_bound(date).covers(day) == (day == date)
+
+  time.epoch_day_is_monotonic(day, date)
+}
+
+proof fn slot_is_compared(slot: Slot, date: Date) {
+  claim slot_bound(date).follows(slot) == (slot.0 < date)
+  claim slot_bound(date).covers(slot) == (slot.0 == date)
+
+  time.epoch_day_is_monotonic(slot.0, date)
+}
+
+proof fn walks_compare_dates(date: Date) {
+  claim every day: Date {
+    day_bound(date).follows(day) == (day < date) and day_bound(date).covers(day) == (day == date)
+  } by {
+    day_is_compared(day, date)
+  }
+
+  claim every slot: Slot {
+    slot_bound(date).follows(slot) == (slot.0 < date)
+      and slot_bound(date).covers(slot) == (slot.0 == date)
+  } by {
+    slot_is_compared(slot, date)
+  }
+}
