@@ -62,6 +62,12 @@ pub spec fn State.in_force_on(self, date: Date) -> Schedule? {
   @schedules.row(try in_force_since(@schedules, date))
 }
 
+// When this period starts on this day, if the day's schedule has it.
+pub spec fn State.start_in_force(self, slot: Slot) -> Minute? {
+  (date, _, period) = slot
+  (try @in_force_on(date)).starts.get(period)
+}
+
 pub fn State.schedule_on(self, date: Date) -> Schedule? {
   claim identical(result, @in_force_on(date))
 

@@ -30,7 +30,23 @@ spec fn mark_from(entry: Entry?, source: Source) -> Mark? {
   }
 }
 
+spec fn fits_schedule(row: Row, state: State) -> Bool {
+  state.start_in_force(row.slot) is some(start)
+    and (if row.mark is Mark { status: :late, arrival: some(time) } { start <= time })
+}
+
 pub fn apply(edit state: State, rows: [Row]) -> Summary {
+  // An upload is refused just when a row has no period, or is late before its period starts.
+  claim succeeds == every row in rows { fits_schedule(row, old state) }
+
+  // Late minutes are counted from the start in the schedule that's in force on the row's day.
+  claim identical(state.schedules, (old state).schedules)
+  claim if succeeds {
+    every row in rows {
+      state.register.row(row.slot)?.start == state.start_in_force(row.slot)
+    }
+  }
+
   // Every row is in the register afterward. A slot is the table's key, so it's there only once.
   claim if succeeds {
     every row in rows { honors(state.register.row(row.slot)?.merged, row.mark) }
@@ -50,6 +66,10 @@ pub fn apply(edit state: State, rows: [Row]) -> Summary {
 }
 
 fn days_of(state: State, rows: [Row]) -> Days {
+  claim every row in rows {
+    identical(result.get(row.slot.0), state.in_force_on(row.slot.0))
+  }
+
   var days = Days()
   for date in Set.of(rows.map(row => row.slot.0)) {
     if state.schedule_on(date) is some(schedule) { days[date] = schedule }
@@ -64,6 +84,10 @@ fn start_of(slot: Slot, days: Days) -> Minute? {
 }
 
 fn problems_with(rows: [Row], days: Days) -> List<Problem> {
+  claim result.is_empty() == every row in rows {
+    start_of(row.slot, days) is some(start) and row.mark.fits(start)
+  }
+
   var problems = List<Problem>()
   for row in rows {
     if problems.size == max_problems { break }
@@ -88,6 +112,7 @@ fn entries_of(rows: [Row], days: Days) -> Map<Slot, Entry> {
   }
 
   claim every slot, _ in result { rows.any(row => row.slot == slot) }
+  claim every slot, entry in result { start_of(slot, days) == entry.start }
 
   var entries = Map<Slot, Entry>()
   for done, row in rows {
@@ -105,11 +130,13 @@ fn entries_of(rows: [Row], days: Days) -> Map<Slot, Entry> {
 
 spec fn has_marks_of(stored: Entry?, uploaded: Entry) -> Bool {
   stored is some(entry)
+    and entry.start == uploaded.start
     and (uploaded.class_register is none or entry.class_register == uploaded.class_register)
     and (uploaded.front_desk is none or entry.front_desk == uploaded.front_desk)
 }
 
 fn save(edit state: State, entries: Map<Slot, Entry>) -> Summary {
+  claim identical(state.schedules, (old state).schedules)
   claim every slot, uploaded in entries { has_marks_of(state.register.row(slot), uploaded) }
   claim every slot: Slot {
     entries.has(slot) or identical(state.register.row(slot), (old state).register.row(slot))
@@ -129,6 +156,7 @@ fn save(edit state: State, entries: Map<Slot, Entry>) -> Summary {
 
 // Returns the entry as it now stands.
 fn save_entry(edit state: State, slot: Slot, uploaded: Entry) -> Entry {
+  claim identical(state.schedules, (old state).schedules)
   claim has_marks_of(state.register.row(slot), uploaded)
   claim every other: Slot {
     other == slot or identical(state.register.row(other), (old state).register.row(other))
