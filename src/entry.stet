@@ -1,7 +1,7 @@
 // One line of the merged register: what each system said about a student-period, and their merge.
 import server/store
 import ./clock { Minute }
-import ./mark { conflict, Mark, merge }
+import ./mark { conflict, is_merge_of, Mark, merge }
 
 // The two systems. Their names are those of the upload form's fields.
 pub type Source = class_register | front_desk
@@ -72,6 +72,21 @@ pub fn Entry.late_minutes(self) -> Int? {
 
 pub fn Entry.is_conflict(self) -> Bool {
   @class_register is some(first) and @front_desk is some(second) and conflict(first, second)
+}
+
+// Whether each system's mark is the merge of these records from it.
+pub spec fn Entry.is_made_from(self, register_marks: [Mark], desk_marks: [Mark]) -> Bool {
+  is_merge_of(@class_register, register_marks, @start)
+    and is_merge_of(@front_desk, desk_marks, @start)
+}
+
+pub proof fn Entry.merges_both_systems(self, register_marks: [Mark], desk_marks: [Mark]) {
+  require @is_made_from(register_marks, desk_marks)
+  claim is_merge_of(@merged, register_marks + desk_marks, @start)
+
+  if @class_register is some(first) and @front_desk is some(second) {
+    mark.merges_combine(first, register_marks, second, desk_marks, @start)
+  }
 }
 
 pub proof fn files_can_be_swapped(entry: Entry, swapped: Entry) {

@@ -69,6 +69,40 @@ pub proof fn grouping_and_repeats_are_ignored(a: Mark, b: Mark, c: Mark, start: 
   claim merge(a, a, start) == a
 }
 
+// The precedence for any number of records at once. It mustn't use `merge` or the ranks, since
+// it's what they are checked against. It's none only if there are no records.
+pub spec fn is_merge_of(merged: Mark?, marks: [Mark], start: Minute) -> Bool {
+  Mark { status, arrival } = merged else return marks.is_empty()
+  is_late = has_status(marks, :late) and not (arrival is some(time) and time < start)
+  was_there = has_status(marks, :late) or has_status(marks, :present)
+  not marks.is_empty() and is_earliest_of(arrival, marks) and match status {
+    :late => is_late
+    :present => was_there and not is_late
+    :excused => has_status(marks, :excused) and not was_there
+    :absent => not has_status(marks, :excused) and not was_there
+  }
+}
+
+spec fn has_status(marks: [Mark], status: Status) -> Bool {
+  any mark in marks { mark.status == status }
+}
+
+spec fn is_earliest_of(arrival: Minute?, marks: [Mark]) -> Bool {
+  (arrival is none or any mark in marks { mark.arrival == arrival }) and every mark in marks {
+    if mark.arrival is some(given) { arrival is some(kept) and kept <= given }
+  }
+}
+
+pub proof fn one_mark_is_its_own_merge(mark: Mark, start: Minute) {
+  require mark.fits(start)
+  claim is_merge_of(mark, [mark], start)
+}
+
+pub proof fn merges_combine(a: Mark, a_marks: [Mark], b: Mark, b_marks: [Mark], start: Minute) {
+  require is_merge_of(a, a_marks, start), is_merge_of(b, b_marks, start)
+  claim is_merge_of(merge(a, b, start), a_marks + b_marks, start)
+}
+
 // Whether two systems' records disagree in a way that the office should look at.
 pub fn conflict(a: Mark, b: Mark) -> Bool {
   if a.status != b.status { return true }

@@ -1,10 +1,12 @@
 // Merges the rows of an upload into the stored register.
+part proofs/upload
+
 import json { Json }
 import time { Date }
 import ./clock { Minute }
 import ./entry { Entry, Source }
 import ./export_file { max_problems, Problem, Row }
-import ./mark { Mark }
+import ./mark { is_merge_of, Mark }
 import ./state { Schedule, Slot, State }
 
 pub data Refused { problems: List<Problem> }
@@ -30,6 +32,28 @@ spec fn mark_from(entry: Entry?, source: Source) -> Mark? {
   }
 }
 
+// What one system's file says about a student-period.
+spec fn marks_in(rows: [Row], slot: Slot, source: Source) -> [Mark] {
+  rows.filter(row => row.slot == slot and row.source == source).map(row => row.mark)
+}
+
+// A system's rows in this upload, or if it has none, what it had said before.
+spec fn marks_that_count(before: Entry?, rows: [Row], slot: Slot, source: Source) -> [Mark] {
+  sent = marks_in(rows, slot, source)
+  if sent.is_empty() and mark_from(before, source) is some(kept) { [kept] } else { sent }
+}
+
+// Whether a student-period's entry is just what the precedence makes of the marks that count.
+spec fn is_recorded(stored: Entry?, before: Entry?, rows: [Row], slot: Slot) -> Bool {
+  opaque
+
+  register_marks = marks_that_count(before, rows, slot, :class_register)
+  desk_marks = marks_that_count(before, rows, slot, :front_desk)
+  stored is some(entry)
+    and entry.is_made_from(register_marks, desk_marks)
+    and is_merge_of(entry.merged, register_marks + desk_marks, entry.start)
+}
+
 spec fn fits_schedule(row: Row, state: State) -> Bool {
   state.start_in_force(row.slot) is some(start)
     and (if row.mark is Mark { status: :late, arrival: some(time) } { start <= time })
@@ -49,6 +73,13 @@ pub fn apply(edit state: State, rows: [Row]) -> Summary {
 
   // Every row is in the register afterward. A slot is the table's key, so it's there only once.
   claim if succeeds {
+    every row in rows {
+      is_recorded(state.register.row(row.slot), (old state).register.row(row.slot), rows, row.slot)
+    }
+  }
+
+  // The harms: an absence that a row denies, and a later arrival than a row gives.
+  claim if succeeds {
     every row in rows { honors(state.register.row(row.slot)?.merged, row.mark) }
   }
 
@@ -62,7 +93,21 @@ pub fn apply(edit state: State, rows: [Row]) -> Summary {
   days = days_of(state, rows)
   problems = problems_with(rows, days)
   if not problems.is_empty() { fail Refused { problems } }
-  save(edit state, entries_of(rows, days))
+  entries = entries_of(rows, days)
+  summary = save(edit state, entries)
+  prove every slot, uploaded in entries {
+    is_recorded(state.register.row(slot), (old state).register.row(slot), rows, slot)
+  } by {
+    upload_is_recorded(
+      state.register.row(slot),
+      (old state).register.row(slot),
+      uploaded,
+      rows,
+      slot,
+    )
+  }
+
+  summary
 }
 
 fn days_of(state: State, rows: [Row]) -> Days {
@@ -113,6 +158,7 @@ fn entries_of(rows: [Row], days: Days) -> Map<Slot, Entry> {
 
   claim every slot, _ in result { rows.any(row => row.slot == slot) }
   claim every slot, entry in result { start_of(slot, days) == entry.start }
+  claim every slot, entry in result { holds_rows(entry, rows, slot) }
 
   var entries = Map<Slot, Entry>()
   for done, row in rows {
@@ -120,24 +166,39 @@ fn entries_of(rows: [Row], days: Days) -> Map<Slot, Entry> {
       honors(mark_from(entries.get(earlier.slot), earlier.source), earlier.mark)
     }
 
+    invariant every slot, entry in entries { holds_rows(entry, rows[..done], slot) }
+
     start = start_of(row.slot, days) else panic("a row without a start was refused")
-    entry = Entry.of(row.source, row.mark, start)
-    entries[row.slot] = entries.get(row.slot)?.combined_with(entry) else entry
+    single = Entry.of(row.source, row.mark, start)
+    combined = entries.get(row.slot)?.combined_with(single) else single
+    proof row_is_added(entries.get(row.slot), single, combined, rows[..done], row)
+    prove rows[..done + 1] == rows[..done] + [row]
+    prove every slot, entry in entries {
+      if slot != row.slot { holds_rows(entry, rows[..done + 1], slot) }
+    } by {
+      other_row_is_ignored(entry, rows[..done], row, slot)
+    }
+
+    entries[row.slot] = combined
   }
 
   entries
 }
 
-spec fn has_marks_of(stored: Entry?, uploaded: Entry) -> Bool {
+spec fn is_update_of(stored: Entry?, before: Entry?, uploaded: Entry) -> Bool {
   stored is some(entry)
     and entry.start == uploaded.start
-    and (uploaded.class_register is none or entry.class_register == uploaded.class_register)
-    and (uploaded.front_desk is none or entry.front_desk == uploaded.front_desk)
+    and (before is none or before?.start == entry.start)
+    and entry.class_register == (uploaded.class_register else mark_from(before, :class_register))
+    and entry.front_desk == (uploaded.front_desk else mark_from(before, :front_desk))
 }
 
 fn save(edit state: State, entries: Map<Slot, Entry>) -> Summary {
   claim identical(state.schedules, (old state).schedules)
-  claim every slot, uploaded in entries { has_marks_of(state.register.row(slot), uploaded) }
+  claim every slot, uploaded in entries {
+    is_update_of(state.register.row(slot), (old state).register.row(slot), uploaded)
+  }
+
   claim every slot: Slot {
     entries.has(slot) or identical(state.register.row(slot), (old state).register.row(slot))
   }
@@ -145,7 +206,14 @@ fn save(edit state: State, entries: Map<Slot, Entry>) -> Summary {
   var conflicts = 0
   for slot, uploaded in entries {
     invariant every done, given in entries {
-      _rest.has(done) or has_marks_of(state.register.row(done), given)
+      _rest.has(done)
+        or is_update_of(state.register.row(done), (old state).register.row(done), given)
+    }
+
+    invariant every other: Slot {
+      if _rest.has(other) or not entries.has(other) {
+        identical(state.register.row(other), (old state).register.row(other))
+      }
     }
 
     if save_entry(edit state, slot, uploaded).is_conflict() { conflicts += 1 }
@@ -157,7 +225,7 @@ fn save(edit state: State, entries: Map<Slot, Entry>) -> Summary {
 // Returns the entry as it now stands.
 fn save_entry(edit state: State, slot: Slot, uploaded: Entry) -> Entry {
   claim identical(state.schedules, (old state).schedules)
-  claim has_marks_of(state.register.row(slot), uploaded)
+  claim is_update_of(state.register.row(slot), (old state).register.row(slot), uploaded)
   claim every other: Slot {
     other == slot or identical(state.register.row(other), (old state).register.row(other))
   }

@@ -1,0 +1,78 @@
+// Lemmas for the claims in upload.stet.
+part of upload
+
+spec fn holds_rows(entry: Entry, rows: [Row], slot: Slot) -> Bool {
+  opaque
+
+  entry.is_made_from(marks_in(rows, slot, :class_register), marks_in(rows, slot, :front_desk))
+}
+
+proof fn one_more_row(rows: [Row], row: Row, slot: Slot, source: Source) {
+  claim marks_in(rows + [row], slot, source)
+    == marks_in(rows, slot, source)
+      + if row.slot == slot and row.source == source { [row.mark] } else { [] }
+}
+
+proof fn other_row_is_ignored(entry: Entry, rows: [Row], row: Row, slot: Slot) {
+  require holds_rows(entry, rows, slot), row.slot != slot
+  claim holds_rows(entry, rows + [row], slot)
+
+  one_more_row(rows, row, slot, :class_register)
+  one_more_row(rows, row, slot, :front_desk)
+}
+
+proof fn row_is_added(before: Entry?, single: Entry, after: Entry, rows: [Row], row: Row) {
+  require row.mark.fits(single.start), single == Entry.of(row.source, row.mark, single.start)
+  require match before {
+    some(entry) => holds_rows(entry, rows, row.slot)
+      and entry.start == single.start
+      and after == entry.combined_with(single)
+    none => after == single and every earlier in rows { earlier.slot != row.slot }
+  }
+
+  claim holds_rows(after, rows + [row], row.slot)
+
+  one_more_row(rows, row, row.slot, :class_register)
+  one_more_row(rows, row, row.slot, :front_desk)
+  mark.one_mark_is_its_own_merge(row.mark, single.start)
+  register_marks = marks_in(rows, row.slot, :class_register)
+  desk_marks = marks_in(rows, row.slot, :front_desk)
+  if before is some(entry) {
+    if mark_from(entry, row.source) is some(kept) {
+      mark.merges_combine(
+        kept,
+        marks_in(rows, row.slot, row.source),
+        row.mark,
+        [row.mark],
+        single.start,
+      )
+    }
+  } else {
+    prove register_marks.is_empty() and desk_marks.is_empty()
+  }
+}
+
+proof fn upload_is_recorded(
+  stored: Entry?,
+  before: Entry?,
+  uploaded: Entry,
+  rows: [Row],
+  slot: Slot,
+) {
+  require holds_rows(uploaded, rows, slot), is_update_of(stored, before, uploaded)
+  claim is_recorded(stored, before, rows, slot)
+
+  entry = stored else return
+  if mark_from(before, :class_register) is some(kept) {
+    mark.one_mark_is_its_own_merge(kept, entry.start)
+  }
+
+  if mark_from(before, :front_desk) is some(kept) {
+    mark.one_mark_is_its_own_merge(kept, entry.start)
+  }
+
+  entry.merges_both_systems(
+    marks_that_count(before, rows, slot, :class_register),
+    marks_that_count(before, rows, slot, :front_desk),
+  )
+}
