@@ -1,5 +1,5 @@
 // Merges the rows of an upload into the stored register.
-part proofs/upload
+part upload_rules, proofs/upload
 
 import json { Json }
 import time { Date }

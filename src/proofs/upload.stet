@@ -76,3 +76,34 @@ proof fn upload_is_recorded(
     marks_that_count(before, rows, slot, :front_desk),
   )
 }
+
+proof fn marks_are_the_rows(rows: [Row], slot: Slot, source: Source) {
+  claim every row in rows {
+    if row.slot == slot and row.source == source { marks_in(rows, slot, source).has(row.mark) }
+  }
+
+  claim every given in marks_in(rows, slot, source) {
+    any row in rows {
+      row.slot == slot and row.source == source and row.mark == given
+    }
+  }
+}
+
+proof fn two_rows_are_merged(stored: Entry?, before: Entry?, rows: [Row], a: Row, b: Row) {
+  require is_recorded(stored, before, rows, a.slot)
+  require rows.has(a), rows.has(b), a.slot == b.slot, a.source != b.source
+  require every row in rows {
+    if row.slot == a.slot { row == a or row == b }
+  }
+
+  require stored is some(entry) and a.mark.fits(entry.start) and b.mark.fits(entry.start)
+  claim mark_from(stored, a.source) == a.mark and mark_from(stored, b.source) == b.mark
+
+  entry = stored else return
+  marks_are_the_rows(rows, a.slot, a.source)
+  marks_are_the_rows(rows, a.slot, b.source)
+  prove every given in marks_in(rows, a.slot, a.source) { given == a.mark }
+  prove every given in marks_in(rows, a.slot, b.source) { given == b.mark }
+  prove is_merge_of(mark_from(stored, a.source), marks_in(rows, a.slot, a.source), entry.start)
+  prove is_merge_of(mark_from(stored, b.source), marks_in(rows, a.slot, b.source), entry.start)
+}
