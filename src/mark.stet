@@ -103,6 +103,19 @@ pub proof fn merges_combine(a: Mark, a_marks: [Mark], b: Mark, b_marks: [Mark], 
   claim is_merge_of(merge(a, b, start), a_marks + b_marks, start)
 }
 
+// `is_merge_of` allows only one answer, whatever the order and the repeats of the records.
+pub proof fn same_marks_merge_alike(
+  a: Mark?,
+  a_marks: [Mark],
+  b: Mark?,
+  b_marks: [Mark],
+  start: Minute,
+) {
+  require is_merge_of(a, a_marks, start), is_merge_of(b, b_marks, start)
+  require every mark in a_marks { b_marks.has(mark) }, every mark in b_marks { a_marks.has(mark) }
+  claim a == b
+}
+
 // Whether two systems' records disagree in a way that the office should look at.
 pub fn conflict(a: Mark, b: Mark) -> Bool {
   if a.status != b.status { return true }

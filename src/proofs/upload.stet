@@ -107,3 +107,72 @@ proof fn two_rows_are_merged(stored: Entry?, before: Entry?, rows: [Row], a: Row
   prove is_merge_of(mark_from(stored, a.source), marks_in(rows, a.slot, a.source), entry.start)
   prove is_merge_of(mark_from(stored, b.source), marks_in(rows, a.slot, b.source), entry.start)
 }
+
+proof fn marks_are_swapped(
+  rows: [Row],
+  swapped: [Row],
+  slot: Slot,
+  source: Source,
+  opposite: Source,
+) {
+  require has_swapped_rows(swapped, rows), source != opposite
+  claim every given in marks_in(rows, slot, source) { marks_in(swapped, slot, opposite).has(given) }
+
+  marks_are_the_rows(rows, slot, source)
+  marks_are_the_rows(swapped, slot, opposite)
+}
+
+proof fn swapped_mark_is_stored(
+  stored: Entry,
+  before: Entry?,
+  rows: [Row],
+  other: Entry,
+  other_before: Entry?,
+  swapped: [Row],
+  slot: Slot,
+  source: Source,
+  opposite: Source,
+) {
+  require has_swapped_rows(swapped, rows), has_swapped_rows(rows, swapped), source != opposite
+  require is_recorded(stored, before, rows, slot), is_recorded(other, other_before, swapped, slot)
+  require stored.start == other.start
+  require are_swapped(before, other_before) or is_in_both_files(slot, rows)
+  claim mark_from(stored, source) == mark_from(other, opposite)
+
+  marks_are_swapped(rows, swapped, slot, source, opposite)
+  marks_are_swapped(swapped, rows, slot, opposite, source)
+  prove marks_in(rows, slot, source).is_empty() == marks_in(swapped, slot, opposite).is_empty()
+  mark.same_marks_merge_alike(
+    mark_from(stored, source),
+    marks_that_count(before, rows, slot, source),
+    mark_from(other, opposite),
+    marks_that_count(other_before, swapped, slot, opposite),
+    stored.start,
+  )
+}
+
+proof fn swapped_entry_is_stored(
+  stored: Entry?,
+  before: Entry?,
+  rows: [Row],
+  other: Entry?,
+  other_before: Entry?,
+  swapped: [Row],
+  slot: Slot,
+) {
+  require has_swapped_rows(swapped, rows), has_swapped_rows(rows, swapped)
+  require is_recorded(stored, before, rows, slot), is_recorded(other, other_before, swapped, slot)
+  require stored?.start == other?.start
+  require are_swapped(before, other_before) or is_in_both_files(slot, rows)
+  claim are_swapped(stored, other)
+
+  if stored is some(a) and other is some(b) {
+    swapped_mark_is_stored(
+      a, before, rows, b, other_before, swapped, slot, :class_register, :front_desk,
+    )
+    swapped_mark_is_stored(
+      a, before, rows, b, other_before, swapped, slot, :front_desk, :class_register,
+    )
+    entry.files_can_be_swapped(a, b)
+  }
+}
