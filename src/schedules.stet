@@ -43,11 +43,11 @@ fn list(_: SignedIn<Text>, request: Request) -> SchedulesView {
   })
 }
 
-// `State.rules` refuses this and `delete` with 409 if they would move a recorded period.
+// This and `delete` get 409 if they would move a recorded period.
 fn set(caller: SignedIn<Text>, request: Request, from: Date, new: NewSchedule) -> Response {
   schedule = new.to_schedule()
   database.write(request, caller, (state, _) => {
-    state.schedules.put(from, schedule)
+    state.change_schedule(from, schedule)
     http.json_of(200, view(from, schedule))
   })
 }
@@ -55,7 +55,7 @@ fn set(caller: SignedIn<Text>, request: Request, from: Date, new: NewSchedule) -
 fn delete(caller: SignedIn<Text>, request: Request, from: Date) -> Response {
   database.write(request, caller, (state, _) => {
     _ = error.found(state.schedules.get(from))
-    state.schedules.remove(from)
+    state.change_schedule(from, none)
     http.empty(204)
   })
 }

@@ -1,6 +1,7 @@
 // The stored data, and the rules that every change to it has to follow.
 part proofs/state
 
+import error
 import time { Date }
 import server/saved_state
 import server/store
@@ -68,6 +69,16 @@ pub spec fn State.start_in_force(self, slot: Slot) -> Minute? {
   (try @in_force_on(date)).starts.get(period)
 }
 
+// Late minutes are worked out from the start that's stored in each entry, so it has to be the one
+// in the day's schedule.
+pub spec fn State.is_valid(self) -> Bool {
+  every slot: Slot {
+    if @register.row(slot) is some(entry) { @start_in_force(slot) == entry.start }
+  }
+}
+
+pub proof fn new_state_is_valid() { claim State {}.is_valid() }
+
 pub fn State.schedule_on(self, date: Date) -> Schedule? {
   claim identical(result, @in_force_on(date))
 
@@ -77,17 +88,83 @@ pub fn State.schedule_on(self, date: Date) -> Schedule? {
   @schedules.get(try from)
 }
 
-// Whether any day has records, from this date until the next schedule takes over.
-fn State.has_records_under(self, from: Date) -> Bool {
-  (first_day, _, _) = @register.all().from(from).limit(1).keys().first() else return false
-  @schedules.all().after(from).through(first_day).count() == 0
+// Whether `date` is one of the days from `from` until the next schedule takes over.
+spec fn State.is_under(self, from: Date, date: Date) -> Bool {
+  from <= date and every later: Date {
+    if from < later <= date { @schedules.row(later) is none }
+  }
 }
 
-// Whether every period that `before` had on this date still starts at the same time.
-fn State.keeps_bells_of(self, before: State, date: Date) -> Bool {
-  was = before.schedule_on(date) else return true
-  now = @schedule_on(date) else return false
-  was.starts.all((period, start) => now.starts.get(period) == start)
+spec fn State.governs_a_record(self, from: Date) -> Bool {
+  any slot: Slot { @is_under(from, slot.0) and @register.row(slot) is not none }
+}
+
+// Whether any day has records, from this date until the next schedule takes over.
+fn State.has_records_under(self, from: Date) -> Bool {
+  claim result == @governs_a_record(from)
+
+  proof walks_compare_dates(from)
+  first = @register.all().from(from).limit(1).keys().first()
+  prove every slot: Slot {
+    if from <= slot.0 and @register.row(slot) is not none { first is some(key) and key.0 <= slot.0 }
+  }
+
+  (first_day, _, _) = first else return false
+  proof walks_compare_dates(first_day)
+  between = @schedules.all().after(from).through(first_day)
+  prove every day: Date {
+    between.plan.rows.has(day) == (from < day <= first_day and @schedules.row(day) is not none)
+  }
+
+  prove if between.plan.rows.size() > 0 { between.plan.rows.has(between.plan.rows.keys()[0]) }
+  between.count() == 0
+}
+
+spec fn has_bells_of(now: Schedule?, was: Schedule?) -> Bool {
+  before = was else return true
+  now is some(after) and every period, start in before.starts { after.starts.get(period) == start }
+}
+
+// Whether the days from this date until the next schedule have no records, or else still have every
+// period of the schedule that `was` in force, at the same time.
+fn State.keeps_bells(self, from: Date, was: Schedule?) -> Bool {
+  claim result == (has_bells_of(@in_force_on(from), was) or not @governs_a_record(from))
+
+  before = was else return true
+  is_same = @schedule_on(from) is some(now)
+    and before.starts.all((period, start) => now.starts.get(period) == start)
+  is_same or not @has_records_under(from)
+}
+
+// Sets the schedule that begins on this date, or with none, deletes it. If this fails, the state
+// has to be discarded, as `database.write` does.
+pub fn State.change_schedule(edit self, from: Date, take schedule: Schedule?) {
+  claim identical(@schedules.row(from), old schedule)
+  claim @schedules.differs_only_at(old @schedules, from) and identical(@register, old @register)
+  claim succeeds
+    == (has_bells_of(@in_force_on(from), (old self).in_force_on(from))
+      or not @governs_a_record(from))
+  claim if succeeds and (old self).is_valid() { @is_valid() }
+
+  was = @schedule_on(from)
+  match take schedule {
+    some(new) => @schedules.put(from, new)
+    none => @schedules.remove(from)
+  }
+
+  if not @keeps_bells(from, was) {
+    fail error.conflict(
+      "That would move or drop a period on a day that has records. Delete that day first."
+    )
+  }
+
+  prove every slot: Slot {
+    if @register.row(slot) is not none and (old self).start_in_force(slot) is not none {
+      @start_in_force(slot) == (old self).start_in_force(slot)
+    }
+  } by {
+    start_is_kept(old self, self, from, slot)
+  }
 }
 
 pub State is saved_state.Stored {
@@ -98,23 +175,25 @@ pub State is saved_state.Stored {
 
     none_lost = tx.role >= admin_role
       or register.all_changes(before.register, (_, _, entry) => entry is not none)
-    tx.guard_rule("only the admin can remove a record", none_lost)
+    kept_none_lost = tx.keeps_rule("only the admin can remove a record", none_lost)
+    proved require kept_none_lost
 
-    // Late minutes are worked out from the start that's stored in each entry.
     bells_stay = schedules.all_changes(before.schedules, (from, _, _) => {
-      after.keeps_bells_of(before, from) or not after.has_records_under(from)
+      after.keeps_bells(from, before.schedule_on(from))
     })
 
-    tx.guard_rule(
-      "a period's start can't change on a day that has records",
-      bells_stay,
-      message: "That would move or drop a period on a day that has records. Delete that day first.",
-    )
+    kept_bells_stay =
+      tx.keeps_rule("a period's start can't change on a day that has records", bells_stay)
+    proved require kept_bells_stay
 
     tx.guard_rule(
       "there are at most 5,000 schedules",
       schedules.size() <= max(5_000, before.schedules.size()),
       message: "There are too many schedules.",
     )
+
+    if not tx.skips_proof {
+      proved require if before.is_valid() { after.is_valid() }
+    }
   }
 }

@@ -26,3 +26,22 @@ test "only the admin can remove a record" {
   expect is_allowed(before, admin_role, state => state.register.remove(slot))
   expect not is_allowed(before, 0, state => state.register.remove(slot))
 }
+
+fn starting_at(start: Minute) -> Schedule { Schedule { starts: Map.of_pairs([("1", start)]) } }
+
+test "a period's start can't change on a day that has records" {
+  (first, recorded, next) =
+    (Date.from_day_number(0), Date.from_day_number(5), Date.from_day_number(6))
+  var before = State {}
+  before.schedules.put(first, starting_at(480))
+  before.register.put((recorded, "s1", "1"), Entry.of(:front_desk, Mark { status: :late }, 480))
+  expect is_allowed(before, admin_role, state => state.schedules.put(next, starting_at(490)))
+  expect is_allowed(before, admin_role, state => state.schedules.put(recorded, starting_at(480)))
+  expect not is_allowed(
+    before,
+    admin_role,
+    state => state.schedules.put(recorded, starting_at(490)),
+  )
+  expect not is_allowed(before, admin_role, state => state.schedules.put(first, starting_at(490)))
+  expect not is_allowed(before, admin_role, state => state.schedules.remove(first))
+}

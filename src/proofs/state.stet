@@ -33,3 +33,19 @@ proof fn walks_compare_dates(date: Date) {
     slot_is_compared(slot, date)
   }
 }
+
+proof fn start_is_kept(before: State, after: State, from: Date, slot: Slot) {
+  require after.schedules.differs_only_at(before.schedules, from)
+  require has_bells_of(after.in_force_on(from), before.in_force_on(from))
+    or not after.governs_a_record(from)
+  require after.register.row(slot) is not none, before.start_in_force(slot) is not none
+  claim after.start_in_force(slot) == before.start_in_force(slot)
+
+  (date, _, _) = slot
+  if after.is_under(from, date) {
+    prove in_force_since(before.schedules, from) == in_force_since(before.schedules, date)
+    prove in_force_since(after.schedules, from) == in_force_since(after.schedules, date)
+  } else {
+    prove in_force_since(after.schedules, date) == in_force_since(before.schedules, date)
+  }
+}
