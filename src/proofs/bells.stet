@@ -1,4 +1,4 @@
-// Lemmas for the claims in state.stet.
+// Lemmas for the claims in bells.stet.
 part of state
 
 spec fn day_bound(date: Date) -> store.Prefix<Date> { date }
