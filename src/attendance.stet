@@ -124,6 +124,8 @@ pub data Days is http.Query {
   to: Date = Date { year: 9999, month: 12, day: 31 },
 }
 
+pub proof fn no_dates_means_every_day(date: Date) { claim Days {}.from <= date <= Days {}.to }
+
 pub fn Days.check(self) { error.check(@from <= @to, "from is after to") }
 
 type PageSize = Int where 1 <= it <= 1_000

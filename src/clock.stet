@@ -11,4 +11,20 @@ pub fn parse(text: Str) -> Minute? {
   parsed.hour * 60 + parsed.minute
 }
 
-pub fn format(minute: Minute) -> Text { "{(minute / 60).zero_pad(2)}:{(minute % 60).zero_pad(2)}" }
+// Whether the text is this time as HH:MM.
+pub spec fn spells(text: [u8], minute: Minute) -> Bool {
+  text.size == 5
+    and text[2] == ':'
+    and is_two_digits(text[0], text[1], minute / 60)
+    and is_two_digits(text[3], text[4], minute % 60)
+}
+
+spec fn is_two_digits(tens: u8, ones: u8, number: Int) -> Bool {
+  tens == '0' + number / 10 and ones == '0' + number % 10
+}
+
+pub fn format(minute: Minute) -> Text {
+  claim spells(result, minute)
+
+  "{(minute / 60).zero_pad(2)}:{(minute % 60).zero_pad(2)}"
+}

@@ -1,6 +1,9 @@
 // The merged file for the district's report.
+part proofs/report
+
 import csv
 import error
+import time
 import server/http { Request, Response, SignedIn }
 import server/sheets
 import server/verbs { Verbs }
@@ -8,7 +11,8 @@ import ./attendance { Days }
 import ./clock
 import ./entry { Entry }
 import ./keys
-import ./state { database, Slot, State }
+import ./mark { Mark }
+import ./state { database, Slot, State, walks_compare_dates }
 
 // The file is built in memory. A year of 2,000 students with eight periods a day is about 85 MB.
 const max_file_bytes = 128 << 20
@@ -22,19 +26,86 @@ pub fn add_routes(edit router: http.Router<Text>) {
 
 const header: [Text] = ["student", "date", "period", "status", "arrival", "late_minutes"]
 
+// Whether a line of the file says just what the register does.
+spec fn shows(cells: [Text], slot: Slot, entry: Entry) -> Bool {
+  opaque
+
+  (date, student, period) = slot
+  Mark { status, arrival } = entry.merged
+  cells.size == 6
+    and cells[0] == student
+    and time.parsed_date(cells[1]) == date
+    and cells[2] == period
+    and cells[3] == status.name
+    and (if arrival is some(minute) { clock.spells(cells[4], minute) } else { cells[4] == "" })
+    and if status is :late and arrival is some(minute) {
+      cells[5] == signed_decimal(minute - entry.start)
+    } else {
+      cells[5] == ""
+    }
+}
+
 fn cells_of(slot: Slot, entry: Entry) -> List<Text> {
+  claim shows(result, slot, entry)
+  claim result.size == 6
+
   (date, student, period) = slot
   arrival = entry.merged.arrival.map(minute => clock.format(minute)) else ""
   late_minutes = entry.late_minutes().map(minutes => "{minutes}") else ""
   [student, "{date}", period, entry.merged.status.name, arrival, late_minutes]
 }
 
+// The file's lines, and the student-period on each line after the header.
+spec data Listing { lines: List<List<Text>>, slots: List<Slot> }
+
+// Whether the text is CSV that reads back as the header and a line for each of the listed records.
+spec fn Listing.is_written_in(self, text: [u8], state: State) -> Bool {
+  csv.is_written_table(text, @lines, ',', true)
+    and @lines.size == @slots.size + 1
+    and @lines[0] == header
+    and every at, slot in @slots {
+      state.register.row(slot) is some(entry) and shows(@lines[at + 1], slot, entry)
+    }
+}
+
+spec fn is_asked_for(slot: Slot, state: State, days: Days) -> Bool {
+  days.from <= slot.0 <= days.to and state.register.row(slot) is not none
+}
+
+// Each record of those days is in the file exactly once, and nothing else is.
+spec fn is_merged_file(text: [u8], listing: Listing, state: State, days: Days) -> Bool {
+  listing.is_written_in(text, state) and every slot: Slot {
+    listing.slots.count_of(slot) == if is_asked_for(slot, state, days) { 1 } else { 0 }
+  }
+}
+
 // People open this in a spreadsheet, which mustn't run an uploaded cell as a formula.
 fn sheet_of(state: State, days: Days, max_bytes: Int) -> csv.Writer {
+  claim if succeeds {
+    any listing: Listing { is_merged_file(result.pending_text(), listing, state, days) }
+  }
+
   var sheet = csv.Writer.for_people(',')
   sheet.write_row(header)
+  spec var listing = Listing { lines: [header], slots: [] }
+  proof csv.written_table_grows(sheet.pending_text(), "", listing.lines, 0, sheet)
+  proof walks_compare_dates(days.from)
+  proof walks_compare_dates(days.to)
   for row in state.register.all().from(days.from).through(days.to) {
-    sheet.write_row(cells_of(row.key(), row.value()))
+    invariant sheet.escapes_formulas() and sheet.separator_byte() == ','
+    invariant listing.is_written_in(sheet.pending_text(), state)
+    invariant every slot: Slot {
+      is_done = is_asked_for(slot, state, days) and not _rest.rows_left().has(slot)
+      listing.slots.count_of(slot) == if is_done { 1 } else { 0 }
+    }
+
+    slot = row.key()
+    cells = cells_of(slot, row.value())
+    spec before = sheet.pending_text()
+    sheet.write_row(cells)
+    spec lines = listing.lines + [cells]
+    proof csv.written_table_grows(sheet.pending_text(), before, lines, lines.size - 1, sheet)
+    spec listing = Listing { lines, slots: listing.slots + [slot] }
     if sheet.pending_bytes() > max_bytes {
       fail error.new(
         422,
@@ -44,6 +115,7 @@ fn sheet_of(state: State, days: Days, max_bytes: Int) -> csv.Writer {
     }
   }
 
+  proof listing_is_found(sheet.pending_text(), listing, state, days)
   sheet
 }
 

@@ -19,7 +19,7 @@ proof fn slot_is_compared(slot: Slot, date: Date) {
   time.epoch_day_is_monotonic(slot.0, date)
 }
 
-proof fn walks_compare_dates(date: Date) {
+pub proof fn walks_compare_dates(date: Date) {
   claim every day: Date {
     day_bound(date).follows(day) == (day < date) and day_bound(date).covers(day) == (day == date)
   } by {
