@@ -11,7 +11,6 @@ import ./state { PeriodName, Slot, StudentId }
 pub const max_rows = 50_000
 pub const max_problems = 100
 const max_columns = 200
-const columns: [Str] = ["student", "date", "period", "status", "arrival"]
 
 pub data Row { source: Source, line: Int, slot: Slot, mark: Mark }
 pub data Problem is Json { file: Source, line: Int, message: Text }
@@ -21,16 +20,18 @@ pub data Contents { rows: List<Row> = [], problems: List<Problem> = [] }
 
 data BadRow { message: Text }
 
+// Where the header puts each column, and how many cells it has.
+data Layout { student: Size, date: Size, period: Size, status: Size, arrival: Size, width: Size }
+
 pub fn read(source: Source, bytes: [u8]) -> Contents {
   var contents = Contents {}
   text = bytes.utf8() else return unreadable(source, 1, "the file isn't UTF-8 text")
   {
-    var reader = csv.named_reader(text, ',', max_cells: max_columns)
-    reader.rename_columns(column_name)
-    if columns.first_where(name => not reader.names.has(name)) is some(missing) {
-      return unreadable(source, 1, "there is no {missing} column")
-    }
-
+    // A named reader would refuse a short blank row, and extra columns that share a name.
+    var reader = csv.reader(text, ',')
+    reader.max_cells = max_columns
+    _ = reader.next()  // An empty file leaves the row empty, and so lacks every column.
+    layout = layout_of(reader.row) catch bad { return unreadable(source, 1, bad.message) }
     while contents.problems.size < max_problems and reader.next() {
       // A spreadsheet can leave rows of nothing but commas.
       if reader.row.all(cell => cell.is_blank()) { continue }
@@ -38,7 +39,7 @@ pub fn read(source: Source, bytes: [u8]) -> Contents {
         return unreadable(source, reader.line, "a file can have at most {max_rows} rows")
       }
 
-      row = read_row(source, reader) catch bad {
+      row = read_row(source, reader.line, reader.row, layout) catch bad {
         contents.problems.push(Problem { file: source, line: reader.line, message: bad.message })
         continue
       }
@@ -61,19 +62,40 @@ fn column_name(heading: Str) -> Text {
   if name == "arrival time" or name == "arrival_time" { "arrival" } else { name }
 }
 
-fn cell(reader: csv.Reader, column: Str) -> Str {
-  (reader.get(column) else panic("the header was checked for every column")).trim()
+fn layout_of(header: [Text]) -> Layout {
+  Layout {
+    student: find_column(header, "student"),
+    date: find_column(header, "date"),
+    period: find_column(header, "period"),
+    status: find_column(header, "status"),
+    arrival: find_column(header, "arrival"),
+    width: header.size,
+  }
 }
 
-fn read_row(source: Source, reader: csv.Reader) -> Row {
-  student = StudentId.of(cell(reader, "student"))
+fn find_column(header: [Text], name: Str) -> Size {
+  names = header.map(heading => column_name(heading))
+  at = names.find_where(it => it == name) else fail BadRow { message: "there is no {name} column" }
+  if names[at + 1..].any(it => it == name) {
+    fail BadRow { message: "two columns have the same name" }
+  }
+
+  at
+}
+
+fn read_row(source: Source, line: Int, cells: [Text], layout: Layout) -> Row {
+  if cells.size != layout.width {
+    fail BadRow { message: "a row has a different number of cells than the header" }
+  }
+
+  student = StudentId.of(cells[layout.student].trim())
     else fail BadRow { message: "the student has to be 1 to 100 bytes long" }
-  date = Date.parse(cell(reader, "date"))
+  date = Date.parse(cells[layout.date].trim())
     else fail BadRow { message: "the date has to be written like 2027-01-31" }
-  period = PeriodName.of(cell(reader, "period"))
+  period = PeriodName.of(cells[layout.period].trim())
     else fail BadRow { message: "the period has to be 1 to 32 bytes long" }
-  mark = read_mark(cell(reader, "status"), cell(reader, "arrival"))
-  Row { source, line: reader.line, slot: (date, student, period), mark }
+  mark = read_mark(cells[layout.status].trim(), cells[layout.arrival].trim())
+  Row { source, line, slot: (date, student, period), mark }
 }
 
 fn read_mark(status_cell: Str, arrival_cell: Str) -> Mark {

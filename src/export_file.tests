@@ -26,6 +26,21 @@ test "a spreadsheet's file is read, whatever the order of its columns" {
   expect rows_in(text) == ["3: Lee, Zoë 2027-01-07 HR excused 09:10"]
 }
 
+test "a blank row is skipped, however many cells it has" {
+  blank = each("", "  ", "\t", ",,", ",,,,", ", ,,,,,,")
+  expect rows_in("{header}{blank}\ns1,2027-01-07,1,absent,") == ["3: s1 2027-01-07 1 absent -"]
+}
+
+test "extra columns are ignored, even if they share a name" {
+  text = "note,student,date,period,status,arrival,Note,note\na,s1,2027-01-07,1,absent,,b,c"
+  expect rows_in(text) == ["2: s1 2027-01-07 1 absent -"]
+}
+
+test "a file can have 200 columns and no more" {
+  expect problems_in(header.trim() + ",x".repeat(195)).is_empty()
+  expect problems_in(header.trim() + ",x".repeat(196)).size == 1
+}
+
 test "each bad row is reported with its line" {
   rows = """
     ,2027-01-07,1,absent,
@@ -51,6 +66,7 @@ expect problems_in("student,date,period,status\n") == ["1: there is no arrival c
 expect problems_in([0xff, 0xfe]) == ["1: the file isn't UTF-8 text"]
 expect problems_in("student,date,period,status,arrival,arrival_time\n").size == 1
 expect problems_in("{header}s1,2027-01-07,1\n").size == 1
+expect problems_in("{header}s1,2027-01-07,1,absent,,extra\n").size == 1
 expect problems_in(header + "x,x,x,x,x\n".repeat(500)).size == 100
 
 test "a file can have 50,000 rows and no more" {
