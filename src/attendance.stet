@@ -43,6 +43,8 @@ fn refuse(problems: [Problem]) -> Response {
 fn read_export(form: multipart.Form, source: Source) -> export_file.Contents {
   file = form.file(source.name)
     else fail error.bad_request("the form needs the files class_register and front_desk")
+  is_also_text = not form.fields.get_all(source.name).is_empty()
+  error.check(not is_also_text, "an export has to be sent as a file, and not as a text field")
   export_file.read(source, file.content)
 }
 

@@ -69,6 +69,10 @@ fn open_school() -> TestClient {
 fn send_files(client: TestClient, files: [(Text, Text)]) -> Reply {
   var parts = List<multipart.Part>()
   for (field, rows) in files { parts.push(:file(field, "export.csv", "text/csv", rows)) }
+  send_form(client, parts)
+}
+
+fn send_form(client: TestClient, parts: [multipart.Part]) -> Reply {
   form = multipart.encode(parts)
   client.with_header("content-type", form.content_type)
     .call_with_bytes("POST", "/uploads", form.body)
@@ -150,6 +154,21 @@ test "an upload needs exactly the two files" {
     admin = open_school()
     for fields in ["class_register", "front_desk front_desk", "class_register front_desk other"] {
       expect send_files(admin, fields.words().map(field => ("{field}", "{header}"))).status() == 400
+    }
+  })
+}
+
+// curl's `-F front_desk=<file` sends one, where `=@file` was meant.
+test "a third export that's sent as a text field is refused, and not left out" {
+  with_server(() => {
+    admin = open_school()
+    for (field, status) in [("front_desk", 400), ("class_register", 400), ("submit", 200)] {
+      parts: List<multipart.Part> = [
+        :file("class_register", "export.csv", "text/csv", header),
+        :file("front_desk", "export.csv", "text/csv", header),
+        :field(field, header + desks_rows),
+      ]
+      expect send_form(admin, parts).status() == status
     }
   })
 }
