@@ -6,6 +6,10 @@ pub type Minute = Int where 0 <= it < 24 * 60
 
 // Reads a 24-hour time such as 8:05, 08:05 or 08:05:59. Seconds are dropped.
 pub fn parse(text: Str) -> Minute? {
+  claim every minute: Minute {
+    if spells(text, minute) { result == minute }
+  }
+
   padded = if text.find(':') == 1 { "0{text}" } else { "{text}" }
   parsed = try time.TimeOfDay.parse(padded)
   parsed.hour * 60 + parsed.minute

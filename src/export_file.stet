@@ -1,8 +1,10 @@
 // Reads one system's CSV export.
+part proofs/export_file
+
 import csv
 import json { Json }
 import time { Date }
-import ./clock
+import ./clock { Minute }
 import ./entry { Source }
 import ./mark { Mark, Status }
 import ./state { PeriodName, Slot, StudentId }
@@ -23,16 +25,94 @@ data BadRow { message: Text }
 // Where the header puts each column, and how many cells it has.
 data Layout { student: Size, date: Size, period: Size, status: Size, arrival: Size, width: Size }
 
+// The cells of a CSV file.
+spec data Sheet { header: List<Text>, lines: List<List<Text>> }
+
+spec fn Sheet.is_written_in(self, bytes: [u8]) -> Bool {
+  csv.has_same_cells([@header] + @lines, csv.table_of(csv.without_bom(bytes, true), ','))
+}
+
+// Whether there's one row for each line that isn't blank, which says what that line does.
+spec fn Sheet.has_just(self, rows: [Row], source: Source) -> Bool {
+  filled = @lines.filter(cells => not is_blank_line(cells))
+  rows.size == filled.size
+    and every at, row in rows { row.source == source and says(@header, filled[at], row) }
+}
+
+spec fn is_blank_line(cells: [Text]) -> Bool {
+  every cell in cells {
+    every char in utf8_chars(cell) { is_blank_char(char) }
+  }
+}
+
+spec fn says(header: [Text], cells: [Text], row: Row) -> Bool {
+  opaque
+
+  (date, student, period) = row.slot
+  cells.size == header.size and every at, heading in header {
+    cell = cells[at].trim()
+    (if is_named(heading, "student") { cell == student })
+      and (if is_named(heading, "date") { time.parsed_date(cell) == date })
+      and (if is_named(heading, "period") { cell == period })
+      and (if is_named(heading, "status") { cell.lower_ascii() == row.mark.status.name })
+      and (if is_named(heading, "arrival") { has_arrival(row.mark, cell) })
+  }
+}
+
+spec fn is_named(heading: [u8], name: [u8]) -> Bool {
+  opaque
+
+  match heading.trim().lower_ascii() {
+    "arrival time" | "arrival_time" => name == "arrival"
+    else => name == heading.trim().lower_ascii()
+  }
+}
+
+spec fn has_arrival(mark: Mark, cell: [u8]) -> Bool {
+  (mark.arrival is none) == (mark.status is :absent or cell.is_empty())
+    and if mark.arrival is some(arrival) {
+      every minute: Minute {
+        if clock.spells(cell, minute) { arrival == minute }
+      }
+    }
+}
+
 pub fn read(source: Source, bytes: [u8]) -> Contents {
+  // Unless a problem is reported, no line is dropped, added or mixed up.
+  claim if result.problems.is_empty() {
+    any sheet: Sheet {
+      sheet.is_written_in(bytes) and sheet.has_just(result.rows, source)
+    }
+  }
+
   var contents = Contents {}
   text = bytes.utf8() else return unreadable(source, 1, "the file isn't UTF-8 text")
   {
     // A named reader would refuse a short blank row, and extra columns that share a name.
     var reader = csv.reader(text, ',')
     reader.max_cells = max_columns
-    _ = reader.next()  // An empty file leaves the row empty, and so lacks every column.
+    if not reader.next() { return unreadable(source, 1, "there is no student column") }
     layout = layout_of(reader.row) catch bad { return unreadable(source, 1, bad.message) }
-    while contents.problems.size < max_problems and reader.next() {
+    spec var sheet = Sheet { header: reader.row, lines: [] }
+    spec table = csv.table_of(csv.without_bom(bytes, true), ',')
+    while contents.problems.size < max_problems {
+      invariant reader.separator_byte() == ',' and not reader.is_exact()
+      invariant layout.describes(sheet.header)
+      invariant sheet.lines.size < table.size
+      invariant table[sheet.lines.size + 1..] == csv.table_of(reader.remaining(), ',')
+      invariant csv.has_same_cells([sheet.header] + sheet.lines, table[..sheet.lines.size + 1])
+      invariant if contents.problems.is_empty() { sheet.has_just(contents.rows, source) }
+
+      if not reader.next() {
+        proof if contents.problems.is_empty() {
+          sheet_is_found(bytes, sheet, contents.rows, source)
+        }
+
+        break
+      }
+
+      spec sheet = Sheet { ..sheet, lines: sheet.lines + [reader.row] }
+
       // A spreadsheet can leave rows of nothing but commas.
       if reader.row.all(cell => cell.is_blank()) { continue }
       if contents.rows.size == max_rows {
@@ -62,7 +142,23 @@ fn column_name(heading: Str) -> Text {
   if name == "arrival time" or name == "arrival_time" { "arrival" } else { name }
 }
 
+spec fn is_only_column(header: [Text], name: Str, found: Int) -> Bool {
+  0 <= found < header.size
+    and every at, heading in header { is_named(heading, name) == (at == found) }
+}
+
+spec fn Layout.describes(self, header: [Text]) -> Bool {
+  @width == header.size
+    and is_only_column(header, "student", @student)
+    and is_only_column(header, "date", @date)
+    and is_only_column(header, "period", @period)
+    and is_only_column(header, "status", @status)
+    and is_only_column(header, "arrival", @arrival)
+}
+
 fn layout_of(header: [Text]) -> Layout {
+  claim if succeeds { result.describes(header) }
+
   Layout {
     student: find_column(header, "student"),
     date: find_column(header, "date"),
@@ -74,6 +170,8 @@ fn layout_of(header: [Text]) -> Layout {
 }
 
 fn find_column(header: [Text], name: Str) -> Size {
+  claim if succeeds { is_only_column(header, name, result) }
+
   names = header.map(heading => column_name(heading))
   at = names.find_where(it => it == name) else fail BadRow { message: "there is no {name} column" }
   if names[at + 1..].any(it => it == name) {
@@ -84,6 +182,12 @@ fn find_column(header: [Text], name: Str) -> Size {
 }
 
 fn read_row(source: Source, line: Int, cells: [Text], layout: Layout) -> Row {
+  claim every header: List<Text> {
+    if succeeds and layout.describes(header) {
+      says(header, cells, result) and result.source == source
+    }
+  }
+
   if cells.size != layout.width {
     fail BadRow { message: "a row has a different number of cells than the header" }
   }
@@ -99,6 +203,10 @@ fn read_row(source: Source, line: Int, cells: [Text], layout: Layout) -> Row {
 }
 
 fn read_mark(status_cell: Str, arrival_cell: Str) -> Mark {
+  claim if succeeds {
+    status_cell.lower_ascii() == result.status.name and has_arrival(result, arrival_cell)
+  }
+
   status = Status.from_name(status_cell.lower_ascii())
     else fail BadRow { message: "the status has to be present, late, absent or excused" }
 
