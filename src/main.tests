@@ -4,7 +4,8 @@ import multipart
 import tasks
 import server/access_test { Customer }
 import server/request_search
-import server/scenarios { Reply, TestClient, anonymous, as_user, kill, start }
+import server/scenarios { Reply, TestClient, anonymous, as_user, kill, power_loss, start }
+import ./model { Day, Line, lines_for, Model, Start }
 
 with scenarios
 
@@ -407,6 +408,80 @@ test "a day that was merged under the wrong schedule can be deleted and done aga
     expect set_schedule(admin, "2027-01-07", delayed_periods).status() == 200
     expect upload(admin, teachers_rows, desks_rows).status() == 200
     expect records_in(admin.get("/conflicts")) == ["s1 1 excused null", "s2 1 late 2"]
+  })
+}
+
+// The whole server against a plain model. This covers what lies between the proved parts: the
+// form, the routes, the index of conflicts and the disk.
+
+type Lines = List<Line> where it.size <= 6
+
+type Action =
+  | upload(Lines, Lines)
+  | set_schedule(Day, Start)
+  | delete_schedule(Day)
+  | delete_day(Day)
+  | cut_power
+
+type Actions = List<Action> where it.size <= 10
+
+// A page of records, as the merged file would have them.
+fn csv_lines_in(page: Reply) -> List<Text> {
+  fields = ["student", "date", "period", "status", "arrival", "late_minutes"]
+  List.filled_by(page.int_at("records.size"), i => {
+    cells = fields.map(field => page.json_at("records.{i}.{field}"))
+    cells.join(",").replace(`"`, "").replace("null", "")
+  })
+}
+
+fn act(admin: TestClient, edit model: Model, action: Action) {
+  match action {
+    :upload(teachers, desk) => {
+      reply =
+        upload(admin, teachers.map(it => it.text()).join(""), desk.map(it => it.text()).join(""))
+      status = model.upload(teachers, desk)
+      expect reply.status() == status
+      if status != 200 { return }
+      sent =
+        model.records().filter(it => not lines_for(teachers + desk, it.day, it.pupil).is_empty())
+      expect reply.int_at("records") == sent.size
+      expect reply.int_at("conflicts") == sent.count(it => it.is_conflict)
+    }
+    :set_schedule(day, start) => {
+      reply =
+        set_schedule(admin, "2027-01-0{day}", `[{"name":"1","start":"08:0` + "{start}" + `"}]`)
+      status = model.change_schedule(day, start)
+      expect reply.status() == status
+    }
+    :delete_schedule(day) => {
+      status = model.change_schedule(day, none)
+      expect admin.delete("/schedules/2027-01-0{day}").status() == status
+    }
+    :delete_day(day) => {
+      status = model.delete_day(day)
+      expect admin.delete("/register/2027-01-0{day}").status() == status
+    }
+    :cut_power => {
+      power_loss()
+      start([])
+    }
+  }
+}
+
+test "the server agrees with a plain model" (actions: Actions) {
+  with_server(() => {
+    admin = log_in("admin")
+    var model = Model { starts: Map() }
+    act(admin, edit model, :set_schedule(1, 2))
+    for action in actions {
+      act(admin, edit model, action)
+      records = model.records()
+      lines = records.map(it => it.csv_line)
+      expect admin.get("/register.csv").body.lines()[1..].join("\n") == lines.join("\n")
+      expect csv_lines_in(admin.get("/register")) == lines
+      expect csv_lines_in(admin.get("/conflicts"))
+        == records.filter(it => it.is_conflict).map(it => it.csv_line)
+    }
   })
 }
 
