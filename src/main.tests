@@ -201,6 +201,26 @@ test "whatever fails, an upload is saved whole or not at all, and can be sent ag
   })
 }
 
+// The test above only adds records. Here a part of an upload would leave their number as it was.
+test "whatever fails, a correction is saved whole or not at all, and outlasts a power cut" {
+  with_server(() => {
+    admin = open_school()
+    expect upload(admin, teachers_rows, desks_rows).status() == 200
+    before = (records_in(admin.get("/register")), records_in(admin.get("/conflicts")))
+    reply = simulate(() => {
+      upload(admin, "s1,2027-01-07,1,excused,", "s3,2027-01-07,1,late,08:03")
+    })
+
+    power_loss()
+    start([])
+    saved = (records_in(admin.get("/register")), records_in(admin.get("/conflicts")))
+    var corrected = copy before.0
+    corrected[3] = "s3 1 late 3"
+    is_whole = saved.0 == corrected and saved.1 == ["s2 1 late 12", "s3 1 late 3"]
+    expect is_whole or (saved == before and reply.end is not :status(200))
+  })
+}
+
 // Conflicts
 
 test "a conflict shows both systems' records, until a correction settles it" {
@@ -299,6 +319,28 @@ test "a period can't be moved or dropped on a day that has records" {
     expect admin.delete("/schedules/2027-01-07").status() == 409
     expect admin.delete("/schedules/2027-01-08").status() == 204
     expect admin.delete("/schedules/2027-01-08").status() == 404
+  })
+}
+
+test "an upload that races with deleting its day and moving its period stays whole" {
+  with_server(() => {
+    admin = open_school()
+    expect upload(admin, "s1,2027-01-07,1,absent,", "").status() == 200
+    statuses = simulate(only: [], () => tasks.map_index(3, i => match i {
+      0 => upload(admin, "s1,2027-01-07,1,late,08:15", "s2,2027-01-07,1,late,08:20").status()
+      1 => admin.delete("/register/2027-01-07").status()
+      else => set_schedule(admin, "2027-01-07", delayed_periods).status()
+    }))
+
+    expect (statuses[0], statuses[1], statuses[2]) is (200, 204, 200 | 409)
+    records = records_in(admin.get("/register"))
+    kept: List<Text> = if statuses[2] == 200 {
+      ["s1 1 late 5", "s2 1 late 10"]
+    } else {
+      ["s1 1 late 15", "s2 1 late 20"]
+    }
+
+    expect records == kept or records.is_empty()  // It's empty if the delete came after the upload.
   })
 }
 
