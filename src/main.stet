@@ -18,6 +18,13 @@ import ./schedules
 import ./state { admin_role, database }
 
 fn add_routes(edit router: http.Router<Text>) {
+  // Every route but these two needs a session or a key.
+  claim before http.Router.adds(_, route, _) {
+    route.entry is :credential | :staff
+      or route.text == "POST /login"
+      or route.text == "GET /healthz"
+  }
+
   accounts.add_routes(edit router)
   attendance.add_routes(edit router)
   keys.add_routes(edit router)

@@ -5,6 +5,7 @@ import tasks
 import server/access_test { Customer }
 import server/request_search
 import server/scenarios { Reply, TestClient, anonymous, as_user, kill, power_loss, start }
+import server/two_worlds
 import ./model { Day, Line, lines_for, Model, Start }
 
 with scenarios
@@ -565,6 +566,22 @@ fn set_up_customer(name: Str) -> Customer {
 test "each route refuses those who may not use it" {
   set_time_limit(5m)
   access_test.run(with_server, set_up_customer, [:shared("/*")])
+}
+
+test "an outsider can't tell what was uploaded, or whether anything was" {
+  two_worlds.run(with_server, worlds => {
+    admin = open_school()
+    id = hire(admin, "ann")
+    former_clerk = log_in("ann")
+    (former_script, key_id) = new_script(admin, "nightly")
+    expect admin.delete("/staff/{id}").status() == 204
+    expect admin.delete("/keys/{key_id}").status() == 204
+    _ = worlds.secretly(
+      owner: admin,
+      outsiders: [anonymous(), former_clerk, former_script],
+      () => upload(admin, teachers_rows, desks_rows),
+    )
+  })
 }
 
 test "no sequence of requests breaks a rule or gets a 500" (seed: request_search.Seed) {
