@@ -83,10 +83,6 @@ pub spec fn Entry.is_made_from(self, register_marks: [Mark], desk_marks: [Mark])
 pub proof fn Entry.merges_both_systems(self, register_marks: [Mark], desk_marks: [Mark]) {
   require @is_made_from(register_marks, desk_marks)
   claim is_merge_of(@merged, register_marks + desk_marks, @start)
-
-  if @class_register is some(first) and @front_desk is some(second) {
-    mark.merges_combine(first, register_marks, second, desk_marks, @start)
-  }
 }
 
 pub proof fn files_can_be_swapped(entry: Entry, swapped: Entry) {

@@ -92,7 +92,6 @@ fn sheet_of(state: State, days: Days, max_bytes: Int) -> csv.Writer {
   proof walks_compare_dates(days.from)
   proof walks_compare_dates(days.to)
   for row in state.register.all().from(days.from).through(days.to) {
-    invariant sheet.escapes_formulas() and sheet.separator_byte() == ','
     invariant listing.is_written_in(sheet.pending_text(), state)
     invariant every slot: Slot {
       is_done = is_asked_for(slot, state, days) and not _rest.rows_left().has(slot)

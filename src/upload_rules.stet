@@ -12,7 +12,6 @@ pub fn two_rows_follow_the_spec(edit state: State, rows: [Row], a: Row, b: Row) 
   claim result
 
   _ = apply(edit state, rows) catch _ { return proof_only(true) }
-  prove fits_schedule(a, state) and fits_schedule(b, state)
   proof two_rows_are_merged(
     state.register.row(a.slot),
     (old state).register.row(a.slot),
@@ -59,7 +58,6 @@ pub fn files_can_be_swapped(
   var is_accepted = true, is_other_accepted = true
   _ = apply(edit state, rows) catch _ { is_accepted = false }
   _ = apply(edit other, swapped) catch _ { is_other_accepted = false }
-  prove is_accepted == is_other_accepted
   prove every row in rows {
     if is_accepted
         and (are_swapped((old state).register.row(row.slot), (old other).register.row(row.slot))

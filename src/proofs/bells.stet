@@ -42,6 +42,8 @@ proof fn start_is_kept(before: State, after: State, from: Date, slot: Slot) {
   claim after.start_in_force(slot) == before.start_in_force(slot)
 
   (date, _, _) = slot
+
+  // A day either has the same schedule as `from`, both before and after, or isn't affected.
   if after.is_under(from, date) {
     prove in_force_since(before.schedules, from) == in_force_since(before.schedules, date)
     prove in_force_since(after.schedules, from) == in_force_since(after.schedules, date)

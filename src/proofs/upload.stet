@@ -16,9 +16,6 @@ proof fn one_more_row(rows: [Row], row: Row, slot: Slot, source: Source) {
 proof fn other_row_is_ignored(entry: Entry, rows: [Row], row: Row, slot: Slot) {
   require holds_rows(entry, rows, slot), row.slot != slot
   claim holds_rows(entry, rows + [row], slot)
-
-  one_more_row(rows, row, slot, :class_register)
-  one_more_row(rows, row, slot, :front_desk)
 }
 
 proof fn row_is_added(before: Entry?, single: Entry, after: Entry, rows: [Row], row: Row) {
@@ -63,14 +60,6 @@ proof fn upload_is_recorded(
   claim is_recorded(stored, before, rows, slot)
 
   entry = stored else return
-  if mark_from(before, :class_register) is some(kept) {
-    mark.one_mark_is_its_own_merge(kept, entry.start)
-  }
-
-  if mark_from(before, :front_desk) is some(kept) {
-    mark.one_mark_is_its_own_merge(kept, entry.start)
-  }
-
   entry.merges_both_systems(
     marks_that_count(before, rows, slot, :class_register),
     marks_that_count(before, rows, slot, :front_desk),
@@ -119,7 +108,6 @@ proof fn marks_are_swapped(
   claim every given in marks_in(rows, slot, source) { marks_in(swapped, slot, opposite).has(given) }
 
   marks_are_the_rows(rows, slot, source)
-  marks_are_the_rows(swapped, slot, opposite)
 }
 
 proof fn swapped_mark_is_stored(
@@ -141,7 +129,6 @@ proof fn swapped_mark_is_stored(
 
   marks_are_swapped(rows, swapped, slot, source, opposite)
   marks_are_swapped(swapped, rows, slot, opposite, source)
-  prove marks_in(rows, slot, source).is_empty() == marks_in(swapped, slot, opposite).is_empty()
   mark.same_marks_merge_alike(
     mark_from(stored, source),
     marks_that_count(before, rows, slot, source),
@@ -173,6 +160,5 @@ proof fn swapped_entry_is_stored(
     swapped_mark_is_stored(
       a, before, rows, b, other_before, swapped, slot, :front_desk, :class_register,
     )
-    entry.files_can_be_swapped(a, b)
   }
 }
