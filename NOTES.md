@@ -15,7 +15,9 @@ Each has the answer that the program gives today.
    schedules, each of which is in force from a date until the next one.
 5. **What does a second upload of a student-period do?** Each system's newest record replaces that
    system's older one, and is merged with the other system's newest. So a correction goes through,
-   and an excuse isn't lost when a later export from the same system leaves that row out.
+   and an excuse isn't lost when a later export from the same system leaves that row out. This is the
+   one case where the file matters: a later absent row replaces its own system's excuse, but not the
+   other's.
 6. **What is a conflict?** Both systems have the student-period, and they give different statuses, or
    both say late with different times. A row that only one system has isn't a conflict.
 7. **Who may use it?** One server is one school, and nobody can sign themselves up. A district
@@ -25,8 +27,8 @@ Each has the answer that the program gives today.
 1. It makes no difference to the merged record which file each record came from.
 2. A student who is excused in either system is never reported absent.
 3. When both records are late, the earlier arrival is kept, and the late minutes are that arrival
-   minus the period's start. Late minutes are never negative.
-4. Every student-period in either file is in the merged register exactly once.
+   minus the period's start in the schedule in force that day. Late minutes are never negative.
+4. Every student-period in either file is in the merged register and the merged file exactly once.
 5. An upload is saved whole or not at all, and one that was acknowledged is never lost.
 6. Only the school's staff, and scripts with a live key, can see or change attendance.
 
@@ -35,7 +37,9 @@ Each has the answer that the program gives today.
   `7`, and `S1` isn't `s1`. Statuses and column names ignore case, and extra columns are ignored.
 - A student's id can have 100 bytes, a period's name 32 and a file 200 columns. A schedule can have
   100 periods, and there can be 5,000 schedules.
-- Both files have to be sent, but either may have only its header. Blank rows are skipped.
+- Both files have to be sent, but either may have only its header. A third file gets 400, and so does
+  a text field that has either file's name.
+- Blank rows are skipped. Any other row has to have as many cells as the header.
 - If one file has a student-period twice, its rows are merged by the same precedence.
 - Seconds in a time are dropped. A late arrival in the period's first minute is 0 minutes late.
 - A late row may have no arrival. If neither system has one, the late minutes are empty.

@@ -64,25 +64,46 @@ can have 50,000 rows, and an upload 20 MiB. One download can be 128 MiB, which i
 
 ## What's proved, and what's tested
 
+The proofs are about calls that return, and take the store library's word for how its tables behave.
+
 Proved, for all inputs:
 
-- The merged record, and whether it's a conflict, are the same whichever file each record came from.
-- Excused and absent merge to excused. A student is reported absent only if every record that's
-  merged says so, and late or excused only if one does.
-- When both records are late and have times, the merged arrival is the earlier one, and the late
-  minutes are that arrival minus the start that's stored with the record. They're never negative.
-- Once an upload's rows have been read and accepted, every student-period in them is in the register,
-  which has one row for each. No other row changes, and a refused upload changes none. This takes the
-  store library's word for how its tables behave.
+- **Reading an export.** Unless it reports a problem, it gives one row for each line that isn't
+  blank, with that line's student, date, period and status, and its arrival if that's written as
+  HH:MM. An absent row has no arrival. Which files have problems, and other forms of time, are only
+  tested.
+- **Accepting rows.** An upload's rows are refused just when one has no period in its day's schedule,
+  or is late before that period starts. A refused upload changes nothing.
+- **Merging.** Each student-period in an accepted upload is stored once, and no other record changes.
+  Its status and arrival are just what the precedence makes of its rows, along with the earlier
+  record of a system that sent none. So with one row in each file, excused and absent give excused,
+  and two late times give the earlier one. Nobody is stored as absent if a row says otherwise.
+- **Swapping the files,** even with their rows reordered or repeated, doesn't change whether the rows
+  are accepted. It changes no merged record or conflict, for a student-period that's new or is in
+  both files. For one that's already stored and is now in only one file, the earlier uploads have to
+  have been swapped too, since a file replaces its own system's record.
+- **Late minutes** are the arrival minus the period's start, and are never negative. That start is
+  the one in the schedule that's in force on the record's day. It's so of a new server, and every
+  route keeps it so. Nothing checks it of data that was put there some other way.
+- **The merged file** reads back as the header and exactly one line for each record of the days that
+  were asked for, which is every day if none are given. Each line has that record's student, date,
+  period, status, arrival and late minutes, once any `'` that guards a formula is taken off. The
+  order of the lines, and that only a file that's too large is refused, are only tested.
+- **Routes.** Each one but `POST /login` and `GET /healthz` is declared to need a session or a key.
+  None moves or drops a period on a day that has records, or removes a record for anyone but the
+  admin.
 
-Checked as it runs: each stored record is the merge of its two systems' records, a period's start
-can't change on a day that has records, and only the admin can remove a record.
+Checked as it runs: each stored record is the merge of its two systems' records, and there are at
+most 5,000 schedules. The rules on moving a period and removing a record are checked at each write too.
 
 Only tested:
 
-- Reading the CSV files, which uploads are refused, and finding a period's start in the schedules.
-- Which records count as conflicts, and writing the lists and the merged file.
-- The rest of the precedence, and series of uploads, which are compared with a plain model.
-- That an upload is saved whole or not at all through crashes and disk faults, and uploads that race.
-- Who may use each route.
+- What joins the proved parts: taking the two files from the form, handing all their rows to the
+  merge, and sending the merged file. The whole server is compared with a plain model, over series of
+  uploads, schedule changes, deleted days and power cuts.
+- Which records count as conflicts, the two lists, and the counts in an upload's reply.
+- That an upload is saved whole or not at all through crashes and disk faults, and is never lost once
+  it's acknowledged. Also uploads that race with each other, a new schedule or a delete.
+- Signing in, which staff and keys may use each route, and that no reply to a stranger, a removed
+  member or a revoked key depends on what was uploaded.
 - The largest upload, which test/run.py sends to the built server.
