@@ -124,6 +124,15 @@ test "two exports are merged, whichever is which" {
   })
 }
 
+test "a no-break space after a student's id doesn't hide their excuse" {
+  with_server(() => {
+    admin = open_school()
+    expect upload(admin, "s1,2027-01-07,1,absent,", "s1\u{a0},2027-01-07,1,excused,").status()
+      == 200
+    expect records_in(admin.get("/register")) == ["s1 1 excused null"]
+  })
+}
+
 test "the register is read by days and in pages" {
   with_server(() => {
     admin = open_school()
