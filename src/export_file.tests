@@ -26,6 +26,43 @@ test "a spreadsheet's file is read, whatever the order of its columns" {
   expect rows_in(text) == ["3: Lee, Zoë 2027-01-07 HR excused 09:10"]
 }
 
+// Every character that a blank row may hold.
+fn blank_chars() -> List<Text> {
+  var found = List<Text>()
+  for code in 0..=0x10ffff {
+    char = Char.of(u32(code)) else continue
+    if "{char}".is_blank() { found.push("{char}") }
+  }
+
+  found
+}
+
+test "no kind of space around a cell or a heading changes what's read" {
+  lines: List<List<Text>> = [
+    ["student", "date", "period", "status", "arrival time"],
+    ["Jo\u{a0}Lee", "2027-01-07", "Period 1", "late", "08:05"],
+    ["s2", "2027-01-07", "1", "late", ""],
+  ]
+  for space in blank_chars() {
+    for (before, after) in [(space, ""), ("", space), ("{space} {space}", " {space} ")] {
+      var writer = csv.Writer.for_programs(',')
+      for cells in lines { writer.write_row(cells.map(cell => "{before}{cell}{after}")) }
+      contents = read(:front_desk, writer.take_text())
+      expect contents.problems.is_empty()
+      expect contents.rows.map(row => (row.slot, row.mark))
+        == read(:front_desk, lines.map(cells => cells.join(",")).join("\n")).rows
+          .map(row => (row.slot, row.mark))
+    }
+  }
+}
+
+test "a student or a period of nothing but spaces is refused" {
+  for space in blank_chars() {
+    rows = "\"{space}\",2027-01-07,1,absent,\ns1,2027-01-07,\"{space}\",absent,"
+    expect problems_in("{header}{rows}").size == 2
+  }
+}
+
 test "a blank row is skipped, however many cells it has" {
   blank = each("", "  ", "\t", ",,", ",,,,", ", ,,,,,,")
   expect rows_in("{header}{blank}\ns1,2027-01-07,1,absent,") == ["3: s1 2027-01-07 1 absent -"]

@@ -47,6 +47,8 @@ test "a schedule that makes no sense is refused" {
       `[]`,
       `[{"name":"","start":"08:00"}]`,
       `[{"name":"1 ","start":"08:00"}]`,
+      `[{"name":"1\u00a0","start":"08:00"}]`,
+      `[{"name":"\u200b1","start":"08:00"}]`,
       `[{"name":"1","start":"25:00"}]`,
       `[{"name":"1","start":"08:00"},{"name":"1","start":"09:00"}]`,
     ] {
