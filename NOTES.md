@@ -33,8 +33,9 @@ Each has the answer that the program gives today.
 6. Only the school's staff, and scripts with a live key, can see or change attendance.
 
 ## Other rules
-- Students and periods are matched exactly, once the spaces around them are trimmed. So `007` isn't
-  `7`, and `S1` isn't `s1`. Statuses and column names ignore case, and extra columns are ignored.
+- Students and periods are matched exactly, once the spaces around them are trimmed, including
+  no-break and zero-width ones. So `007` isn't `7`, and `S1` isn't `s1`. Statuses and column names
+  ignore case, and extra columns are ignored.
 - A student's id can have 100 bytes, a period's name 32 and a file 200 columns. A schedule can have
   100 periods, and there can be 5,000 schedules.
 - Both files have to be sent, but either may have only its header. A third file gets 400, and so does

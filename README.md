@@ -70,8 +70,8 @@ Proved, for all inputs:
 
 - **Reading an export.** Unless it reports a problem, it gives one row for each line that isn't
   blank, with that line's student, date, period and status, and its arrival if that's written as
-  HH:MM. An absent row has no arrival. Which files have problems, and other forms of time, are only
-  tested.
+  HH:MM. An absent row has no arrival. Which files have problems, trimming the spaces around a cell,
+  and other forms of time are only tested.
 - **Accepting rows.** An upload's rows are refused just when one has no period in its day's schedule,
   or is late before that period starts. A refused upload changes nothing.
 - **Merging.** Each student-period in an accepted upload is stored once, and no other record changes.

@@ -7,6 +7,7 @@ import time { Date }
 import ./clock { Minute }
 import ./entry { Source }
 import ./mark { Mark, Status }
+import ./spaces
 import ./state { PeriodName, Slot, StudentId }
 
 // An upload is saved in one change, which other writers wait for.
@@ -50,7 +51,7 @@ spec fn says(header: [Text], cells: [Text], row: Row) -> Bool {
 
   (date, student, period) = row.slot
   cells.size == header.size and every at, heading in header {
-    cell = cells[at].trim()
+    cell = trimmed(cells[at])
     (if is_named(heading, "student") { cell == student })
       and (if is_named(heading, "date") { time.parsed_date(cell) == date })
       and (if is_named(heading, "period") { cell == period })
@@ -59,12 +60,17 @@ spec fn says(header: [Text], cells: [Text], row: Row) -> Bool {
   }
 }
 
-spec fn is_named(heading: [u8], name: [u8]) -> Bool {
+// A proof's text can be longer than any that the code could hold.
+spec fn trimmed(cell: Str) -> Str {
+  if cell.size <= Size.max_items() { spaces.trim(cell) } else { cell }
+}
+
+spec fn is_named(heading: Str, name: [u8]) -> Bool {
   opaque
 
-  match heading.trim().lower_ascii() {
+  match trimmed(heading).lower_ascii() {
     "arrival time" | "arrival_time" => name == "arrival"
-    else => name == heading.trim().lower_ascii()
+    else => name == trimmed(heading).lower_ascii()
   }
 }
 
@@ -138,7 +144,7 @@ fn unreadable(source: Source, line: Int, message: Str) -> Contents {
 }
 
 fn column_name(heading: Str) -> Text {
-  name = heading.trim().lower_ascii()
+  name = spaces.trim(heading).lower_ascii()
   if name == "arrival time" or name == "arrival_time" { "arrival" } else { name }
 }
 
@@ -192,13 +198,13 @@ fn read_row(source: Source, line: Int, cells: [Text], layout: Layout) -> Row {
     fail BadRow { message: "a row has a different number of cells than the header" }
   }
 
-  student = StudentId.of(cells[layout.student].trim())
+  student = StudentId.of(spaces.trim(cells[layout.student]))
     else fail BadRow { message: "the student has to be 1 to 100 bytes long" }
-  date = Date.parse(cells[layout.date].trim())
+  date = Date.parse(spaces.trim(cells[layout.date]))
     else fail BadRow { message: "the date has to be written like 2027-01-31" }
-  period = PeriodName.of(cells[layout.period].trim())
+  period = PeriodName.of(spaces.trim(cells[layout.period]))
     else fail BadRow { message: "the period has to be 1 to 32 bytes long" }
-  mark = read_mark(cells[layout.status].trim(), cells[layout.arrival].trim())
+  mark = read_mark(spaces.trim(cells[layout.status]), spaces.trim(cells[layout.arrival]))
   Row { source, line, slot: (date, student, period), mark }
 }
 

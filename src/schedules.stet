@@ -5,6 +5,7 @@ import time { Date }
 import server/http { Request, Response, SignedIn }
 import server/verbs { Verbs }
 import ./clock { Minute }
+import ./spaces
 import ./state { database, PeriodName, Schedule }
 
 pub fn add_routes(edit router: http.Router<Text>) {
@@ -28,7 +29,7 @@ fn NewSchedule.to_schedule(self) -> Schedule {
   var starts = Map<PeriodName, Minute>()
   for period in @periods {
     // An export's cells are trimmed, so such a name could never be matched.
-    error.check(period.name == period.name.trim(), "a period's name has spaces around it")
+    error.check(period.name == spaces.trim(period.name), "a period's name has spaces around it")
     error.check(not starts.has(period.name), "two periods have the same name")
     starts[period.name] = clock.parse(period.start)
       else fail error.bad_request("a period's start has to be a 24-hour time, such as 08:05")
