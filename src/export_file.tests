@@ -68,6 +68,10 @@ test "a blank row is skipped, however many cells it has" {
   expect rows_in("{header}{blank}\ns1,2027-01-07,1,absent,") == ["3: s1 2027-01-07 1 absent -"]
 }
 
+test "a spreadsheet's empty first row is skipped" {
+  expect rows_in(",,,,\r\n{header}s1,2027-01-07,1,absent,") == ["3: s1 2027-01-07 1 absent -"]
+}
+
 test "extra columns are ignored, even if they share a name" {
   text = "note,student,date,period,status,arrival,Note,note\na,s1,2027-01-07,1,absent,,b,c"
   expect rows_in(text) == ["2: s1 2027-01-07 1 absent -"]
