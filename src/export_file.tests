@@ -72,6 +72,29 @@ test "a spreadsheet's empty first row is skipped" {
   expect rows_in(",,,,\r\n{header}s1,2027-01-07,1,absent,") == ["3: s1 2027-01-07 1 absent -"]
 }
 
+test "blank rows, wherever they are, change nothing but the lines' numbers" {
+  lines: List<Text> = [
+    each("student,date,period,status,arrival", "student,date,period"),
+    each("s1,2027-01-07,1,absent,", "s1,2027-01-07,1,sick,"),
+    "s2,2027-01-07,1,late,08:05",
+  ]
+  (at, count) = (each(0..=3), each(1, 3))
+  blanks = "{each("", " ", "\u{a0}", ",,,,", ", ,,,,,,", `"",""`)}\n".repeat(count)
+  above = lines[..at].map(line => "{line}\n").join("")
+  below = lines[at..].map(line => "{line}\n").join("")
+
+  var expected = read(:front_desk, above + below)
+  for edit row in expected.rows {
+    if row.line > at { row.line += count }
+  }
+
+  for edit problem in expected.problems {
+    if problem.line > at { problem.line += count }
+  }
+
+  expect read(:front_desk, above + blanks + below) == expected
+}
+
 test "extra columns are ignored, even if they share a name" {
   text = "note,student,date,period,status,arrival,Note,note\na,s1,2027-01-07,1,absent,,b,c"
   expect rows_in(text) == ["2: s1 2027-01-07 1 absent -"]
