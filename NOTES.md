@@ -40,7 +40,7 @@ Each has the answer that the program gives today.
   100 periods, and there can be 5,000 schedules.
 - Both files have to be sent, but either may have only its header. A third file gets 400, and so does
   a text field that has either file's name.
-- Blank rows are skipped. Any other row has to have as many cells as the header.
+- Blank rows are skipped, even above the header. Any other row has to have as many cells as the header.
 - If one file has a student-period twice, its rows are merged by the same precedence.
 - Seconds in a time are dropped. A late arrival in the period's first minute is 0 minutes late.
 - A late row may have no arrival. If neither system has one, the late minutes are empty.

@@ -27,17 +27,21 @@ data BadRow { message: Text }
 data Layout { student: Size, date: Size, period: Size, status: Size, arrival: Size, width: Size }
 
 // The cells of a CSV file.
-spec data Sheet { header: List<Text>, lines: List<List<Text>> }
+spec data Sheet { lines: List<List<Text>> }
 
 spec fn Sheet.is_written_in(self, bytes: [u8]) -> Bool {
-  csv.has_same_cells([@header] + @lines, csv.table_of(csv.without_bom(bytes, true), ','))
+  csv.has_same_cells(@lines, csv.table_of(csv.without_bom(bytes, true), ','))
 }
 
-// Whether there's one row for each line that isn't blank, which says what that line does.
+// The lines that aren't blank, of which the first is the header.
+spec fn Sheet.filled(self) -> List<List<Text>> { @lines.filter(cells => not is_blank_line(cells)) }
+
+// Whether there's one row for each filled line below the header, which says what that line does.
 spec fn Sheet.has_just(self, rows: [Row], source: Source) -> Bool {
-  filled = @lines.filter(cells => not is_blank_line(cells))
-  rows.size == filled.size
-    and every at, row in rows { row.source == source and says(@header, filled[at], row) }
+  filled = @filled()
+  filled.size == rows.size + 1 and every at, row in rows {
+    row.source == source and says(filled[0], filled[at + 1], row)
+  }
 }
 
 spec fn is_blank_line(cells: [Text]) -> Bool {
@@ -97,19 +101,21 @@ pub fn read(source: Source, bytes: [u8]) -> Contents {
     // A named reader would refuse a short blank row, and extra columns that share a name.
     var reader = csv.reader(text, ',')
     reader.max_cells = max_columns
-    if not reader.next() { return unreadable(source, 1, "there is no student column") }
-    layout = layout_of(reader.row) catch bad { return unreadable(source, 1, bad.message) }
-    spec var sheet = Sheet { header: reader.row, lines: [] }
+    var header: Layout? = none
+    spec var sheet = Sheet { lines: [] }
     spec table = csv.table_of(csv.without_bom(bytes, true), ',')
     while contents.problems.size < max_problems {
       invariant reader.separator_byte() == ',' and not reader.is_exact()
-      invariant layout.describes(sheet.header)
-      invariant sheet.lines.size < table.size
-      invariant table[sheet.lines.size + 1..] == csv.table_of(reader.remaining(), ',')
-      invariant csv.has_same_cells([sheet.header] + sheet.lines, table[..sheet.lines.size + 1])
-      invariant if contents.problems.is_empty() { sheet.has_just(contents.rows, source) }
+      invariant sheet.lines.size <= table.size
+      invariant table[sheet.lines.size..] == csv.table_of(reader.remaining(), ',')
+      invariant csv.has_same_cells(sheet.lines, table[..sheet.lines.size])
+      invariant if header is none { sheet.filled().is_empty() and contents.rows.is_empty() }
+      invariant if header is some(layout) and contents.problems.is_empty() {
+        sheet.has_just(contents.rows, source) and layout.describes(sheet.filled()[0])
+      }
 
       if not reader.next() {
+        if header is none { return unreadable(source, 1, "there is no student column") }
         proof if contents.problems.is_empty() {
           sheet_is_found(bytes, sheet, contents.rows, source)
         }
@@ -117,10 +123,18 @@ pub fn read(source: Source, bytes: [u8]) -> Contents {
         break
       }
 
-      spec sheet = Sheet { ..sheet, lines: sheet.lines + [reader.row] }
+      spec sheet = Sheet { lines: sheet.lines + [reader.row] }
 
       // A spreadsheet can leave rows of nothing but commas.
       if reader.row.all(cell => cell.is_blank()) { continue }
+      layout = header else {
+        header = layout_of(reader.row) catch bad {
+          return unreadable(source, reader.line, bad.message)
+        }
+
+        continue
+      }
+
       if contents.rows.size == max_rows {
         return unreadable(source, reader.line, "a file can have at most {max_rows} rows")
       }
