@@ -90,7 +90,11 @@ try:
     for path in ("/register", "/conflicts"):
         assert len(ok(call("GET", f"{path}?limit=1000", admin))["records"]) == 1000
 
-    assert call("DELETE", "/register/2027-01-07", admin)[0] == 204
+    # Whatever a day has been let hold, the admin can still delete it.
+    more = late_rows(range(2 * MAX_ROWS, 4 * MAX_ROWS), "08:07")
+    upload(key, more[:MAX_ROWS], more[MAX_ROWS:])
+    deleted = call("DELETE", "/register/2027-01-07", admin)
+    assert deleted[0] == 204, deleted
     assert merged_file(key) == []
     assert ok(call("GET", "/conflicts", admin))["records"] == []
 
