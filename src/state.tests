@@ -45,3 +45,35 @@ test "a period's start can't change on a day that has records" {
   expect not is_allowed(before, admin_role, state => state.schedules.put(first, starting_at(490)))
   expect not is_allowed(before, admin_role, state => state.schedules.remove(first))
 }
+
+fn add_records(edit state: State, day: u16, first: Int, count: Int) {
+  entry = Entry.of(:front_desk, Mark { status: :absent }, 480)
+  for student in first..first + count {
+    state.register.put((Date.from_day_number(day), "s{student}", "1"), entry)
+  }
+}
+
+// test/run.py shows that a day of 100,000 of the largest records can be deleted.
+test "no change grows a day past what can be deleted, and any other is allowed" {
+  set_time_limit(120s)
+  var before = State {}, stored = 0
+  for size in [0, 60_000, 99_999, 100_000, 100_001] {
+    add_records(edit before, 5, stored, size - stored)
+    stored = size
+    room = max(100_000 - size, 0)
+    for added in [room, room + 1] {
+      is_let_in = is_allowed(before, admin_role, state => {
+        add_records(edit state, 4, 0, 1)
+        add_records(edit state, 5, size, added)
+        add_records(edit state, 6, 0, 1)
+      })
+
+      expect is_let_in == (added == room)
+    }
+
+    // Even a full day's records can be corrected.
+    excused = Entry.of(:front_desk, Mark { status: :excused }, 480)
+    slot: Slot = (Date.from_day_number(5), "s0", "1")
+    expect is_allowed(before, 0, state => state.register.put(slot, excused))
+  }
+}
