@@ -59,8 +59,9 @@ The merged file and the two lists take `from` and `to` dates, which are optional
 
 An export is UTF-8 CSV with the columns `student`, `date`, `period`, `status` and `arrival` (or
 `arrival time`), in any order. Dates look like 2027-01-07, and times are on the 24-hour clock. A file
-can have 50,000 rows, and an upload 20 MiB. One download can be 128 MiB, which is over a year for
-2,000 students. Past that it gets 422, so ask for fewer days.
+can have 50,000 rows, and an upload 20 MiB. A day can have 100,000 records, and an upload that would
+give it more gets 409 and saves nothing. One download can be 128 MiB, which is over a year for 2,000
+students. Past that it gets 422, so ask for fewer days.
 
 ## What's proved, and what's tested
 
@@ -73,7 +74,8 @@ Proved, for all inputs:
   HH:MM. An absent row has no arrival. Which files have problems, trimming the spaces around a cell,
   and other forms of time are only tested.
 - **Accepting rows.** An upload's rows are refused just when one has no period in its day's schedule,
-  or is late before that period starts. A refused upload changes nothing.
+  or is late before that period starts. That leaves out the limits on size. A refused upload changes
+  nothing.
 - **Merging.** Each student-period in an accepted upload is stored once, and no other record changes.
   Its status and arrival are just what the precedence makes of its rows, along with the earlier
   record of a system that sent none. So with one row in each file, excused and absent give excused,
@@ -93,8 +95,9 @@ Proved, for all inputs:
   None moves or drops a period on a day that has records, or removes a record for anyone but the
   admin.
 
-Checked as it runs: each stored record is the merge of its two systems' records, and there are at
-most 5,000 schedules. The rules on moving a period and removing a record are checked at each write too.
+Checked as it runs: each stored record is the merge of its two systems' records, a day has at most
+100,000 records, and there are at most 5,000 schedules. The rules on moving a period and removing a
+record are checked at each write too.
 
 Only tested:
 
@@ -106,4 +109,4 @@ Only tested:
   it's acknowledged. Also uploads that race with each other, a new schedule or a delete.
 - Signing in, which staff and keys may use each route, and that no reply to a stranger, a removed
   member or a revoked key depends on what was uploaded.
-- The largest upload, which test/run.py sends to the built server.
+- The largest upload, and deleting the largest day, which test/run.py tries on the built server.

@@ -10,6 +10,9 @@ import ./entry { Entry }
 
 pub const admin_role = 1
 
+// A day is deleted in one change, which has to fit in a request's memory.
+const max_records_in_a_day = 100_000
+
 pub type PeriodName = Text where 1 <= it.size <= 32
 pub type StudentId = Text where 1 <= it.size <= 100
 
@@ -62,6 +65,18 @@ pub State is saved_state.Stored {
       "there are at most 5,000 schedules",
       schedules.size() <= max(5_000, before.schedules.size()),
       message: "There are too many schedules.",
+    )
+
+    var grown_days = Set<Date>()
+    _ = register.all_changes(before.register, (slot, was, _) => {
+      if was is none { grown_days.add(slot.0) }
+      true
+    })
+
+    tx.guard_rule(
+      "a day has at most 100,000 records",
+      grown_days.all(day => register.count_under(day) <= max_records_in_a_day),
+      message: "A day can have at most 100,000 records. Nothing was saved.",
     )
 
     if not tx.skips_proof {

@@ -90,9 +90,10 @@ try:
     for path in ("/register", "/conflicts"):
         assert len(ok(call("GET", f"{path}?limit=1000", admin))["records"]) == 1000
 
-    # Whatever a day has been let hold, the admin can still delete it.
+    # The day is full. It takes no more records, and the admin can still delete it.
     more = late_rows(range(2 * MAX_ROWS, 4 * MAX_ROWS), "08:07")
-    upload(key, more[:MAX_ROWS], more[MAX_ROWS:])
+    assert upload(key, more[:MAX_ROWS], more[MAX_ROWS:])[0] == 409
+    assert upload(key, more[:1], [])[0] == 409
     deleted = call("DELETE", "/register/2027-01-07", admin)
     assert deleted[0] == 204, deleted
     assert merged_file(key) == []
