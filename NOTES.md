@@ -5,10 +5,12 @@ Each has the answer that the program gives today.
 
 1. **Which status wins, apart from excused over absent?** The order is late, present, excused,
    absent. So a student whom either system saw is never reported as away, and an excuse doesn't
-   cancel a late arrival.
+   cancel a late arrival, unless it has an early time (question 2).
 2. **Does the arrival time on a row that isn't late count?** Yes, unless the row is absent. The
    earliest time in either system is kept. If it's before the period's start, the student is present
-   and not late.
+   and not late. So `late,08:20` with `excused,00:00` gives `present,00:00`, which neither system
+   said, and a 12-hour `present,1:20` cancels `late,13:20`. Both are listed as conflicts. If either
+   system writes such times, only late rows' times should count.
 3. **What if a late row's arrival is before the period's start?** Its late minutes would be negative,
    and the likely cause is a 12-hour clock or the wrong schedule. The upload is refused.
 4. **Where does a period's start come from?** The exports don't have it, so staff enter bell

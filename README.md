@@ -69,9 +69,10 @@ The proofs are about calls that return, and take the store library's word for ho
 
 Proved, for all inputs:
 
-- **Reading an export.** Unless it reports a problem, it gives one row for each line that isn't
-  blank, with that line's student, date, period and status, and its arrival if that's written as
-  HH:MM. An absent row has no arrival. Which files have problems, trimming the spaces around a cell,
+- **Reading an export.** Unless it reports a problem, it gives one row for each line below the
+  header that isn't blank, with that line's student, date, period and status, and its arrival if
+  that's written as HH:MM. An absent row has no arrival. As in any CSV, lines that are inside quotes
+  are part of a cell, and aren't rows. Which files have problems, trimming the spaces around a cell,
   and other forms of time are only tested.
 - **Accepting rows.** An upload's rows are refused just when one has no period in its day's schedule,
   or is late before that period starts. That leaves out the limits on size. A refused upload changes
@@ -79,7 +80,8 @@ Proved, for all inputs:
 - **Merging.** Each student-period in an accepted upload is stored once, and no other record changes.
   Its status and arrival are just what the precedence makes of its rows, along with the earlier
   record of a system that sent none. So with one row in each file, excused and absent give excused,
-  and two late times give the earlier one. Nobody is stored as absent if a row says otherwise.
+  and two late times give the earlier one. Nobody is stored as absent if a row of that upload says
+  otherwise. A later upload can still replace its own system's excuse with an absence.
 - **Swapping the files,** even with their rows reordered or repeated, doesn't change whether the rows
   are accepted. It changes no merged record or conflict, for a student-period that's new or is in
   both files. For one that's already stored and is now in only one file, the earlier uploads have to

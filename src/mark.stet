@@ -50,6 +50,11 @@ pub fn merge(a: Mark, b: Mark, start: Minute) -> Mark {
   claim if result.status is :excused { a.status is :excused or b.status is :excused }
   claim if result.status is :late { a.status is :late or b.status is :late }
 
+  // The exception: an arrival before the start makes a late student present, even an excuse's.
+  claim if result.status is :present and a.status is not :present and b.status is not :present {
+    (a.status is :late or b.status is :late) and result.arrival is some(kept) and kept < start
+  }
+
   status = if a.status.rank >= b.status.rank { a.status } else { b.status }
   merged = Mark { status, arrival: earliest(a.arrival, b.arrival) }
 

@@ -15,6 +15,7 @@ expect merge(late.at(495), late.at(490), start) == late.at(490)
 expect merge(present.at(483), late.at(490), start) == late.at(483)
 expect merge(present.at(480), late.at(490), start) == late.at(480)
 expect merge(present.at(479), late.at(490), start) == present.at(479)
+expect merge(excused.at(0), late.at(490), start) == present.at(0)
 
 expect late.at(492).late_minutes(start) == 12
 expect late.at(480).late_minutes(start) == 0
