@@ -19,20 +19,38 @@ Each has the answer that the program gives today.
    system's older one, and is merged with the other system's newest. So a correction goes through,
    and an excuse isn't lost when a later export from the same system leaves that row out. This is the
    one case where the file matters: a later absent row replaces its own system's excuse, but not the
-   other's.
+   other's. So an old export that's sent again can undo an excuse, with no warning. If two files are
+   sent the wrong way round, their records stay under the wrong system until that day is deleted. The
+   alternative is that an excuse always stays, and can only be withdrawn by deleting the day.
 6. **What is a conflict?** Both systems have the student-period, and they give different statuses, or
    both say late with different times. A row that only one system has isn't a conflict.
 7. **Who may use it?** One server is one school, and nobody can sign themselves up. A district
    script's key can upload and can download the merged file, and nothing else.
+8. **What if the admin leaves, or their password is stolen?** Nobody can remove them. Starting with a
+   new `ADMIN_NAME` adds a second admin, but the first keeps their access until someone who knows
+   their password changes it. The alternative is that a new admin replaces the old one.
+9. **Are ids that only look alike the same student?** No. `Zoë` is two students if one system writes
+   its accent as a separate character, and then one's excuse doesn't cover the other's absence. The
+   alternatives are to normalize ids, or to check them against a roll.
+10. **May a cell run over several lines?** Yes, in quotes, as CSV allows. So in a file that's typed by
+    hand, a ditto mark (`"`) in two rows' notes makes the second row, and any between, part of the
+    first one's note. They're left out with no warning. The alternative is to refuse such cells.
+11. **Should the form's other text fields be refused?** They're ignored, even one that holds a third
+    export, such as curl's `-F annex=<file`. Refusing them would also refuse a named submit button.
+12. **Should unlikely dates and times be refused?** They aren't. A row dated 2072 is stored, and then
+    blocks moving a period until that day is found and deleted. `late,20:20` is 740 minutes late for
+    08:00. A period that's added with the wrong start can't be mended on days that have records, even
+    if none is for that period.
 
 ## Rules that must always hold
-1. It makes no difference to the merged record which file each record came from.
-2. A student who is excused in either system is never reported absent.
+1. It makes no difference to the merge of two records which file each came from.
+2. A student whom either system's newest record excuses is never reported absent.
 3. When both records are late, the earlier arrival is kept, and the late minutes are that arrival
    minus the period's start in the schedule in force that day. Late minutes are never negative.
 4. Every student-period in either file is in the merged register and the merged file exactly once.
 5. An upload is saved whole or not at all, and one that was acknowledged is never lost.
 6. Only the school's staff, and scripts with a live key, can see or change attendance.
+7. No day grows too large for the admin to delete.
 
 ## Other rules
 - Students and periods are matched exactly, once the spaces around them are trimmed, including
@@ -55,5 +73,4 @@ Each has the answer that the program gives today.
 - The merged file is made for spreadsheets. It begins with a byte-order mark, and a cell that could
   run as a formula gets a `'` in front.
 - A key belongs to the school, and works until it's revoked. Making one needs the admin's password.
-- The admin can't be removed. To replace a forgotten password, they remove that member and add them
-  again.
+- To replace a member's forgotten password, the admin removes them and adds them again.
