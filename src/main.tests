@@ -284,6 +284,45 @@ test "the merged file has each student-period once, however often it's uploaded"
   })
 }
 
+// Turns each `student,status,arrival` into a row for period 1 of 2027-01-07.
+fn first_period(rows: [Text]) -> Text {
+  rows.map(row => "{row.replace_first(",", ",2027-01-07,1,")}\n").join("")
+}
+
+fn merged_rows(client: TestClient) -> Text {
+  client.get("/register.csv").body.lines()[1..].map(line => "{line}\n").join("")
+}
+
+test "an excuse's time before the period's start isn't an arrival, whichever file has it" {
+  teachers = first_period(["s1,late,08:20", "s2,absent,", "s3,late,"])
+  desk = first_period(["s1,excused,00:00", "s2,excused,00:00", "s3,excused,07:59"])
+  (first, second) = each((teachers, desk), (desk, teachers))
+  with_server(() => {
+    admin = open_school()
+    expect upload(admin, first, second).body == `{"records":3,"conflicts":3}`
+    expect merged_rows(admin) == first_period(["s1,late,08:20,20", "s2,excused,,", "s3,late,,"])
+  })
+}
+
+test "an excuse's time from the period's start on is an arrival, and so is any present row's" {
+  with_server(() => {
+    admin = open_school()
+    teachers = first_period(["s4,late,08:20", "s5,late,08:20", "s6,late,08:20"])
+    desk = first_period(["s4,excused,08:12", "s5,excused,08:00", "s6,present,07:55"])
+    expect upload(admin, teachers, desk).status() == 200
+    expect merged_rows(admin)
+      == first_period(["s4,late,08:12,12", "s5,late,08:00,0", "s6,present,07:55,"])
+  })
+}
+
+test "an excuse's early time is dropped where one file has the student-period twice" {
+  with_server(() => {
+    admin = open_school()
+    expect upload(admin, first_period(["s7,excused,00:00", "s7,late,08:20"]), "").status() == 200
+    expect merged_rows(admin) == first_period(["s7,late,08:20,20"])
+  })
+}
+
 test "the merged file quotes commas, keeps leading zeros and defuses formulas" {
   with_server(() => {
     admin = open_school()
