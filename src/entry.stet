@@ -29,6 +29,9 @@ fn merge_known(a: Mark?, b: Mark?, start: Minute) -> Mark? {
 fn Entry.new(start: Minute, class_register: Mark?, front_desk: Mark?) -> Entry {
   require fits(class_register, start), fits(front_desk, start)
 
+  // Every new entry is made here, so none has a status that neither system gave.
+  claim result.merged.status == class_register?.status or result.merged.status == front_desk?.status
+
   merged = merge_known(class_register, front_desk, start) else panic("an entry has a mark")
   Entry { start, class_register, front_desk, merged }
 }

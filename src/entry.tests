@@ -20,3 +20,16 @@ test "a later upload corrects its own system's mark" {
 // An excuse outlasts a later upload that has only the other system's absence.
 expect desk(excused).updated_by(teacher(absent)).merged == excused
 expect teacher(excused).updated_by(desk(absent)).merged == excused
+
+// Earlier releases kept an excuse's time, even from before the period's start.
+test "an entry that was saved with an excuse's early time is valid, and an upload mends it" {
+  saved = Entry {
+    start: 480,
+    class_register: late(500),
+    front_desk: Mark { status: :excused, arrival: 0 },
+    merged: Mark { status: :present, arrival: 0 },
+  }
+
+  mended = saved.updated_by(each(teacher(late(500)), desk(Mark { status: :excused, arrival: 0 })))
+  expect mended.merged == late(500) and mended.front_desk == excused
+}

@@ -4,22 +4,22 @@
 
 pub type Day = Int where 1 <= it <= 3
 pub type Pupil = ann | bo
-pub type Said = absent | excused | present | early | late | late_at_2 | late_at_5
+pub type Said = absent | excused | excused_at_1 | present | early | late | late_at_2 | late_at_5
 pub data Line { pupil: Pupil, day: Day, said: Said }
 pub type Start = Int where 0 <= it <= 3  // in minutes after 08:00, as an arrival is
 
 table Said.status(self) -> Str {
-  :absent            => "absent"
-  :excused           => "excused"
-  :present or :early => "present"
-  else               => "late"
+  :absent                   => "absent"
+  :excused or :excused_at_1 => "excused"
+  :present or :early        => "present"
+  else                      => "late"
 }
 
 table Said.arrival(self) -> Int? {
-  :early     => 1
-  :late_at_2 => 2
-  :late_at_5 => 5
-  else       => none
+  :early or :excused_at_1 => 1
+  :late_at_2              => 2
+  :late_at_5              => 5
+  else                    => none
 }
 
 fn time_cell(arrival: Int?) -> Text { arrival.map(minute => "08:0{minute}") else "" }
@@ -77,7 +77,8 @@ pub fn Model.delete_day(edit self, day: Day) -> Int {
 // Returns the status and the arrival.
 fn plain_merge(lines: [Line], start: Int) -> (Text, Int?)? {
   statuses = lines.map(line => "{line.said.status()}")
-  arrival = lines.filter_map(line => line.said.arrival()).min()
+  timed = lines.filter(line => not (line.said is :excused_at_1 and start > 1))
+  arrival = timed.filter_map(line => line.said.arrival()).min()
   status = try ["late", "present", "excused", "absent"].first_where(it => statuses.has(it))
   if status == "late" and (arrival else start) < start { return ("present", arrival) }
   ("{status}", arrival)

@@ -54,6 +54,16 @@ spec fn is_recorded(stored: Entry?, before: Entry?, rows: [Row], slot: Slot) -> 
     and is_merge_of(entry.merged, register_marks + desk_marks, entry.start)
 }
 
+// Whether the merged status is one that a row gives, or that a system without one had given before.
+spec fn has_a_given_status(stored: Entry?, before: Entry?, rows: [Row], slot: Slot) -> Bool {
+  opaque
+
+  status = stored?.merged.status else return false
+  (any row in rows { row.slot == slot and row.mark.status == status }) or any source: Source {
+    marks_in(rows, slot, source).is_empty() and mark_from(before, source)?.status == status
+  }
+}
+
 spec fn fits_schedule(row: Row, state: State) -> Bool {
   state.start_in_force(row.slot) is some(start)
     and (if row.mark is Mark { status: :late, arrival: some(time) } { start <= time })
@@ -81,6 +91,14 @@ pub fn apply(edit state: State, rows: [Row]) -> Summary {
   // The harms: an absence that a row denies, and a later arrival than a row gives.
   claim if succeeds {
     every row in rows { honors(state.register.row(row.slot)?.merged, row.mark) }
+  }
+
+  // Another harm: a status that nobody gave.
+  claim if succeeds {
+    every row in rows {
+      before = (old state).register.row(row.slot)
+      has_a_given_status(state.register.row(row.slot), before, rows, row.slot)
+    }
   }
 
   // Nothing else is added, changed or removed.

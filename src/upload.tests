@@ -69,13 +69,19 @@ fn model_rows(uploads: [List<Line>], slot: Slot) -> List<Row> {
 // The status, arrival and late minutes, worked out from all the rows at once.
 fn model_result(rows: [Row], start: Int) -> (Status, Int?, Int?) {
   statuses = rows.map(row => row.mark.status)
-  arrival = rows.filter_map(row => row.mark.arrival.map(minute => Int(minute))).min()
+  arrival = rows
+    .filter_map(row => {
+      minute = Int(try row.mark.arrival)
+      if row.mark.status is :excused and minute < start { none } else { minute }
+    })
+    .min()
+
   was_early = arrival is some(minute) and minute < start
   if statuses.has(:late) and not was_early {
     return (:late, arrival, arrival.map(minute => minute - start))
   }
 
-  if statuses.has(:late) or statuses.has(:present) { return (:present, arrival, none) }
+  if statuses.has(:present) { return (:present, arrival, none) }
   (if statuses.has(:excused) { :excused } else { :absent }, arrival, none)
 }
 
