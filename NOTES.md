@@ -5,12 +5,8 @@ Each has the answer that the program gives today.
 
 1. **Which status wins, apart from excused over absent?** The order is late, present, excused,
    absent. So a student whom either system saw is never reported as away, and an excuse doesn't
-   cancel a late arrival, unless it has an early time (question 2).
-2. **Does the arrival time on a row that isn't late count?** Yes, unless the row is absent. The
-   earliest time in either system is kept. If it's before the period's start, the student is present
-   and not late. So `late,08:20` with `excused,00:00` gives `present,00:00`, which neither system
-   said, and a 12-hour `present,1:20` cancels `late,13:20`. Both are listed as conflicts. If either
-   system writes such times, only late rows' times should count.
+   cancel a late arrival.
+2. **Does the arrival time on a row that isn't late count?** Settled: see the rules on arrivals.
 3. **What if a late row's arrival is before the period's start?** Its late minutes would be negative,
    and the likely cause is a 12-hour clock or the wrong schedule. The upload is refused.
 4. **Where does a period's start come from?** The exports don't have it, so staff enter bell
@@ -51,6 +47,7 @@ Each has the answer that the program gives today.
 5. An upload is saved whole or not at all, and one that was acknowledged is never lost.
 6. Only the school's staff, and scripts with a live key, can see or change attendance.
 7. No day grows too large for the admin to delete.
+8. A newly merged record's status is one that a row gave for that student-period.
 
 ## Other rules
 - Students and periods are matched exactly, once the spaces around them are trimmed, including
@@ -61,6 +58,12 @@ Each has the answer that the program gives today.
 - Both files have to be sent, but either may have only its header. A third file gets 400, and so does
   a text field that has either file's name.
 - Blank rows are skipped, even above the header. Any other row has to have as many cells as the header.
+- The earliest arrival in either system is kept, whatever its row's status. An absent row's time isn't
+  an arrival, and nor is an excused row's that's before the period's start, so both are dropped. A
+  present row's time before the start makes a late student present.
+- A record that was saved with an excuse's early time stays as it is, until either system uploads that
+  student-period again. But if one file had both that excuse and a late row, they were saved as that
+  system's `present`, which only a new row from the same system replaces.
 - If one file has a student-period twice, its rows are merged by the same precedence.
 - Seconds in a time are dropped. A late arrival in the period's first minute is 0 minutes late.
 - A late row may have no arrival. If neither system has one, the late minutes are empty.

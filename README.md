@@ -5,6 +5,7 @@ front desk's sign-in log, merges them for each student and period, and stores th
 the records where the two systems conflict, and serves the merged file for the district's report.
 
 Statuses win in the order late, present, excused, absent, and the earliest recorded arrival is kept.
+An absent row's time isn't an arrival, and nor is an excused row's from before the period's start.
 NOTES.md has the details, and the questions that the spec leaves open.
 
 ## Running it
@@ -80,7 +81,8 @@ Proved, for all inputs:
 - **Merging.** Each student-period in an accepted upload is stored once, and no other record changes.
   Its status and arrival are just what the precedence makes of its rows, along with the earlier
   record of a system that sent none. So with one row in each file, excused and absent give excused,
-  and two late times give the earlier one. Nobody is stored as absent if a row of that upload says
+  late and excused give late, and two late times give the earlier one. The status is always one that
+  those rows or that earlier record gave. Nobody is stored as absent if a row of that upload says
   otherwise. A later upload can still replace its own system's excuse with an absence.
 - **Swapping the files,** even with their rows reordered or repeated, doesn't change whether the rows
   are accepted. It changes no merged record or conflict, for a student-period that's new or is in

@@ -32,8 +32,11 @@ fn Entry.new(start: Minute, class_register: Mark?, front_desk: Mark?) -> Entry {
   // Every new entry is made here, so none has a status that neither system gave.
   claim result.merged.status == class_register?.status or result.merged.status == front_desk?.status
 
-  merged = merge_known(class_register, front_desk, start) else panic("an entry has a mark")
-  Entry { start, class_register, front_desk, merged }
+  // A mark that an earlier release stored may have a placeholder, just as a row may.
+  register = class_register?.without_placeholder(start)
+  desk = front_desk?.without_placeholder(start)
+  merged = merge_known(register, desk, start) else panic("an entry has a mark")
+  Entry { start, class_register: register, front_desk: desk, merged }
 }
 
 pub fn Entry.of(source: Source, mark: Mark, start: Minute) -> Entry {

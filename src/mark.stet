@@ -17,6 +17,20 @@ pub fn Mark.fits(self, start: Minute) -> Bool {
   not (@status is :late and @arrival is some(arrival) and arrival < start)
 }
 
+// An excuse's time from before the period's start isn't an arrival, but a placeholder like 00:00.
+pub fn Mark.without_placeholder(self, start: Minute) -> Mark {
+  claim result.status == @status and result.arrival == arrival_in(self, start)
+
+  is_placeholder = @status is :excused and @arrival is some(time) and time < start
+  if is_placeholder { Mark { status: :excused } } else { self }
+}
+
+// When a record has the student arrive. An excuse's time only counts from the period's start on.
+pub spec fn arrival_in(mark: Mark, start: Minute) -> Minute? {
+  time = try mark.arrival
+  if mark.status is not :excused or start <= time { time } else { none }
+}
+
 // Returns none unless the student was late at a known time.
 pub fn Mark.late_minutes(self, start: Minute) -> Int? {
   require @fits(start)
@@ -50,7 +64,7 @@ pub fn merge(a: Mark, b: Mark, start: Minute) -> Mark {
   claim if result.status is :excused { a.status is :excused or b.status is :excused }
   claim if result.status is :late { a.status is :late or b.status is :late }
 
-  // The exception: an arrival before the start makes a late student present, even an excuse's.
+  // The exception is an excuse that still has its placeholder, as only an old stored entry can.
   claim if result.status is :present and a.status is not :present and b.status is not :present {
     (a.status is :late or b.status is :late) and result.arrival is some(kept) and kept < start
   }
@@ -80,10 +94,10 @@ pub spec fn is_merge_of(merged: Mark?, marks: [Mark], start: Minute) -> Bool {
   Mark { status, arrival } = merged else return marks.is_empty()
   is_late = has_status(marks, :late) and not (arrival is some(time) and time < start)
   was_there = has_status(marks, :late) or has_status(marks, :present)
-  not marks.is_empty() and is_earliest_of(arrival, marks) and match status {
+  has_status(marks, status) and is_earliest_of(arrival, marks, start) and match status {
     :late => is_late
-    :present => was_there and not is_late
-    :excused => has_status(marks, :excused) and not was_there
+    :present => not is_late
+    :excused => not was_there
     :absent => not has_status(marks, :excused) and not was_there
   }
 }
@@ -92,15 +106,16 @@ spec fn has_status(marks: [Mark], status: Status) -> Bool {
   any mark in marks { mark.status == status }
 }
 
-spec fn is_earliest_of(arrival: Minute?, marks: [Mark]) -> Bool {
-  (arrival is none or any mark in marks { mark.arrival == arrival }) and every mark in marks {
-    if mark.arrival is some(given) { arrival is some(kept) and kept <= given }
+spec fn is_earliest_of(arrival: Minute?, marks: [Mark], start: Minute) -> Bool {
+  is_given = arrival is none or any mark in marks { arrival_in(mark, start) == arrival }
+  is_given and every mark in marks {
+    if arrival_in(mark, start) is some(given) { arrival is some(kept) and kept <= given }
   }
 }
 
 pub proof fn one_mark_is_its_own_merge(mark: Mark, start: Minute) {
   require mark.fits(start)
-  claim is_merge_of(mark, [mark], start)
+  claim is_merge_of(mark.without_placeholder(start), [mark], start)
 }
 
 pub proof fn merges_combine(a: Mark, a_marks: [Mark], b: Mark, b_marks: [Mark], start: Minute) {

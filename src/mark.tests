@@ -15,6 +15,12 @@ expect merge(late.at(495), late.at(490), start) == late.at(490)
 expect merge(present.at(483), late.at(490), start) == late.at(483)
 expect merge(present.at(480), late.at(490), start) == late.at(480)
 expect merge(present.at(479), late.at(490), start) == present.at(479)
+
+expect excused.at(each(0, 479)).without_placeholder(start) == excused
+expect excused.at(480).without_placeholder(start) == excused.at(480)
+expect present.at(0).without_placeholder(start) == present.at(0)
+
+// A stored entry that still has a placeholder has to merge as it did, or it couldn't be read.
 expect merge(excused.at(0), late.at(490), start) == present.at(0)
 
 expect late.at(492).late_minutes(start) == 12

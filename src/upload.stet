@@ -6,7 +6,7 @@ import time { Date }
 import ./clock { Minute }
 import ./entry { Entry, Source }
 import ./export_file { max_problems, Problem, Row }
-import ./mark { is_merge_of, Mark }
+import ./mark { arrival_in, is_merge_of, Mark }
 import ./state { Schedule, Slot, State }
 
 pub data Refused { problems: List<Problem> }
@@ -19,10 +19,12 @@ type Days = Map<Date, Schedule>
 
 // Whether a merged or a system's mark takes a row into account: the student isn't absent if the row
 // says otherwise, and hasn't arrived later than the row says.
-spec fn honors(kept: Mark?, given: Mark) -> Bool {
+spec fn honors(kept: Mark?, given: Mark, start: Minute) -> Bool {
   kept is some(mark)
     and (given.status is :absent or mark.status is not :absent)
-    and (if given.arrival is some(time) { mark.arrival is some(earliest) and earliest <= time })
+    and (if arrival_in(given, start) is some(time) {
+      mark.arrival is some(earliest) and earliest <= time
+    })
 }
 
 spec fn mark_from(entry: Entry?, source: Source) -> Mark? {
@@ -90,7 +92,9 @@ pub fn apply(edit state: State, rows: [Row]) -> Summary {
 
   // The harms: an absence that a row denies, and a later arrival than a row gives.
   claim if succeeds {
-    every row in rows { honors(state.register.row(row.slot)?.merged, row.mark) }
+    every row in rows {
+      state.register.row(row.slot) is some(entry) and honors(entry.merged, row.mark, entry.start)
+    }
   }
 
   // Another harm: a status that nobody gave.
@@ -115,6 +119,7 @@ pub fn apply(edit state: State, rows: [Row]) -> Summary {
   summary = save(edit state, entries)
   prove every slot, uploaded in entries {
     is_recorded(state.register.row(slot), (old state).register.row(slot), rows, slot)
+      and has_a_given_status(state.register.row(slot), (old state).register.row(slot), rows, slot)
   } by {
     upload_is_recorded(
       state.register.row(slot),
@@ -123,6 +128,12 @@ pub fn apply(edit state: State, rows: [Row]) -> Summary {
       rows,
       slot,
     )
+  }
+
+  prove every row in rows {
+    state.register.row(row.slot) is some(entry) and honors(entry.merged, row.mark, entry.start)
+  } by {
+    row_is_honored(state.register.row(row.slot), (old state).register.row(row.slot), rows, row)
   }
 
   summary
@@ -171,7 +182,8 @@ fn problem_with(row: Row, days: Days) -> Text? {
 
 fn entries_of(rows: [Row], days: Days) -> Map<Slot, Entry> {
   claim every row in rows {
-    honors(mark_from(result.get(row.slot), row.source), row.mark)
+    result.get(row.slot) is some(entry)
+      and honors(mark_from(entry, row.source), row.mark, entry.start)
   }
 
   claim every slot, _ in result { rows.any(row => row.slot == slot) }
@@ -181,7 +193,8 @@ fn entries_of(rows: [Row], days: Days) -> Map<Slot, Entry> {
   var entries = Map<Slot, Entry>()
   for done, row in rows {
     invariant every earlier in rows[..done] {
-      honors(mark_from(entries.get(earlier.slot), earlier.source), earlier.mark)
+      entries.get(earlier.slot) is some(entry)
+        and honors(mark_from(entry, earlier.source), earlier.mark, entry.start)
     }
 
     invariant every slot, entry in entries { holds_rows(entry, rows[..done], slot) }
@@ -203,12 +216,17 @@ fn entries_of(rows: [Row], days: Days) -> Map<Slot, Entry> {
   entries
 }
 
+spec fn newest_mark(before: Entry?, uploaded: Entry, source: Source) -> Mark? {
+  if before is none { return mark_from(uploaded, source) }
+  (mark_from(uploaded, source) else mark_from(before, source))?.without_placeholder(uploaded.start)
+}
+
 spec fn is_update_of(stored: Entry?, before: Entry?, uploaded: Entry) -> Bool {
   stored is some(entry)
     and entry.start == uploaded.start
     and (before is none or before?.start == entry.start)
-    and entry.class_register == (uploaded.class_register else mark_from(before, :class_register))
-    and entry.front_desk == (uploaded.front_desk else mark_from(before, :front_desk))
+    and entry.class_register == newest_mark(before, uploaded, :class_register)
+    and entry.front_desk == newest_mark(before, uploaded, :front_desk)
 }
 
 fn save(edit state: State, entries: Map<Slot, Entry>) -> Summary {

@@ -38,6 +38,7 @@ spec fn follows_the_spec(entry: Entry, a: Mark, b: Mark, start: Minute) -> Bool 
         and entry.merged.arrival == min(first, second)
         and entry.late_minutes() == min(first, second) - start
     }
+    (Mark { status: :late, .. }, Mark { status: :excused, .. }) => entry.merged.status is :late
     else => true
   }
 }

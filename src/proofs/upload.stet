@@ -39,7 +39,7 @@ proof fn row_is_added(before: Entry?, single: Entry, after: Entry, rows: [Row], 
       mark.merges_combine(
         kept,
         marks_in(rows, row.slot, row.source),
-        row.mark,
+        row.mark.without_placeholder(single.start),
         [row.mark],
         single.start,
       )
@@ -57,9 +57,11 @@ proof fn upload_is_recorded(
   slot: Slot,
 ) {
   require holds_rows(uploaded, rows, slot), is_update_of(stored, before, uploaded)
-  claim is_recorded(stored, before, rows, slot)
+  claim is_recorded(stored, before, rows, slot), has_a_given_status(stored, before, rows, slot)
 
   entry = stored else return
+  marks_are_the_rows(rows, slot, :class_register)
+  marks_are_the_rows(rows, slot, :front_desk)
   entry.merges_both_systems(
     marks_that_count(before, rows, slot, :class_register),
     marks_that_count(before, rows, slot, :front_desk),
@@ -78,6 +80,14 @@ proof fn marks_are_the_rows(rows: [Row], slot: Slot, source: Source) {
   }
 }
 
+proof fn row_is_honored(stored: Entry?, before: Entry?, rows: [Row], row: Row) {
+  require is_recorded(stored, before, rows, row.slot), rows.has(row)
+  claim stored is some(entry) and honors(entry.merged, row.mark, entry.start)
+
+  marks_are_the_rows(rows, row.slot, row.source)
+  prove marks_that_count(before, rows, row.slot, row.source).has(row.mark)
+}
+
 proof fn two_rows_are_merged(stored: Entry?, before: Entry?, rows: [Row], a: Row, b: Row) {
   require is_recorded(stored, before, rows, a.slot)
   require rows.has(a), rows.has(b), a.slot == b.slot, a.source != b.source
@@ -86,7 +96,9 @@ proof fn two_rows_are_merged(stored: Entry?, before: Entry?, rows: [Row], a: Row
   }
 
   require stored is some(entry) and a.mark.fits(entry.start) and b.mark.fits(entry.start)
-  claim mark_from(stored, a.source) == a.mark and mark_from(stored, b.source) == b.mark
+  claim stored is some(entry)
+    and mark_from(entry, a.source) == a.mark.without_placeholder(entry.start)
+    and mark_from(entry, b.source) == b.mark.without_placeholder(entry.start)
 
   entry = stored else return
   marks_are_the_rows(rows, a.slot, a.source)
