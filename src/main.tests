@@ -14,10 +14,11 @@ fn with_server(scene: fn()) {
   scenarios.run(main, settings: ["ADMIN_NAME=admin", "ADMIN_PASSWORD=admin password"], scene)
 }
 
-fn log_in(name: Str) -> TestClient {
-  as_user(name)
-    .with_login(anonymous().post("/login", "name={name}&password={name}+password", :form))
+fn try_log_in(name: Str) -> Reply {
+  anonymous().post("/login", "name={name}&password={name}+password", :form)
 }
+
+fn log_in(name: Str) -> TestClient { as_user(name).with_login(try_log_in(name)) }
 
 // Schedules
 
@@ -484,6 +485,35 @@ test "a key needs the admin's password, and outlasts a change of it" {
     change = `{"old_password":"admin password","new_password":"something longer"}`
     expect admin.post("/password", change).status() == 200
     expect upload(script, teachers_rows, desks_rows).status() == 200
+  })
+}
+
+// Replacing an admin
+
+fn restart_with_admin(name: Str) {
+  start(["ADMIN_NAME={name}", "ADMIN_PASSWORD={name} password"])
+}
+
+test "an admin who is added at a start removes the old one for good, and the keys still work" {
+  with_server(() => {
+    admin = open_school()
+    (script, _) = new_script(admin, "nightly")
+    restart_with_admin("second")
+    second = log_in("second")
+    staff = admin.get("/staff")
+    (admin_id, second_id) = (staff.text_at("staff.0.id"), staff.text_at("staff.1.id"))
+    expect admin.delete("/staff/{second_id}").status() == 403
+    expect second.delete("/staff/{second_id}").status() == 403
+
+    expect second.delete("/staff/{admin_id}").status() == 204
+    expect admin.get("/register").status() == 401
+    expect try_log_in("admin").status() == 401
+    expect script.get("/register.csv").status() == 200
+
+    restart_with_admin("admin")
+    expect try_log_in("admin").status() == 401
+    expect second.get("/staff").json_at("staff")
+      == "[{json.object().put("id", second_id).put("name", "second").put("is_admin", true).finish()}]"
   })
 }
 
