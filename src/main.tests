@@ -4,7 +4,10 @@ import multipart
 import tasks
 import server/access_test { Customer }
 import server/request_search
-import server/scenarios { Reply, TestClient, anonymous, as_user, kill, power_loss, start }
+import server/scenarios {
+  Reply, TestClient, anonymous, as_user, fill_in_path, kill, move_clock, power_loss, served_routes,
+  start,
+}
 import server/two_worlds
 import ./model { Day, Line, lines_for, Model, Start }
 
@@ -514,6 +517,103 @@ test "an admin who is added at a start removes the old one for good, and the key
     expect try_log_in("admin").status() == 401
     expect second.get("/staff").json_at("staff")
       == "[{json.object().put("id", second_id).put("name", "second").put("is_admin", true).finish()}]"
+  })
+}
+
+data Person { name: Text, id: Text, client: TestClient, is_admin: Bool, is_removed: Bool = false }
+
+// Returns the member who has just been added, signed in.
+fn newcomer(name: Str, is_admin: Bool) -> Person {
+  reply = try_log_in(name)
+  Person { name, id: reply.text_at("id"), client: as_user(name).with_login(reply), is_admin }
+}
+
+fn removal_status(caller: Person, target: Person, target_is_earlier: Bool) -> Int {
+  if caller.is_removed { return 401 }
+  if not caller.is_admin { return 403 }
+  if target.is_removed { return 404 }
+  if target_is_earlier or not target.is_admin { 204 } else { 403 }
+}
+
+type Joiner = clerk | admin | admin_with_clock_set_back
+
+// Three people join the first admin. One of the four tries to remove everyone, and then they all
+// do.
+test "an admin can remove just the clerks and the earlier admins" {
+  set_time_limit(120s)
+  joiners = [each(Joiner.all), each(Joiner.all), each(Joiner.all)]
+  callers = [each(0..4), 0, 1, 2, 3]
+  with_server(() => {
+    var people: List<Person> = [newcomer("admin", true)], newest_admin = 0
+    for joiner in joiners {
+      name = "member{9 - people.size}"  // so that the names aren't in the order of joining
+      if joiner is :clerk {
+        _ = hire(people[0].client, name)
+      } else {
+        if joiner is :admin_with_clock_set_back { move_clock(-2h) }
+        restart_with_admin(name)
+        newest_admin = people.size
+      }
+
+      people.push(newcomer(name, joiner is not :clerk))
+    }
+
+    for by in callers {
+      for at in 0..people.size {
+        (caller, target) = (people[by], people[at])
+        status = removal_status(caller, target, target_is_earlier: at < by)
+        expect caller.client.delete("/staff/{target.id}").status() == status
+        if status == 204 { people[at].is_removed = true }
+      }
+    }
+
+    // The harms: the newest admin is shut out, or someone who was removed still gets in.
+    expect people[newest_admin].client.get("/staff").status() == 200
+    power_loss()
+    start([])
+    for person in people {
+      status = if person.is_removed { 401 } else { 200 }
+      expect person.client.get("/register").status() == status
+      expect try_log_in(person.name).status() == status
+    }
+  })
+}
+
+test "every route refuses an admin who has been removed" {
+  with_server(() => {
+    admin = newcomer("admin", true)
+    restart_with_admin("second")
+    second = newcomer("second", true)
+    expect second.client.delete("/staff/{admin.id}").status() == 204
+    expect not served_routes().is_empty()
+    for (method, pattern) in served_routes() {
+      if pattern == "/login" or pattern == "/healthz" { continue }
+      for path in fill_in_path(pattern, ["2027-01-07", second.id]) {
+        expect admin.client.call(method, path, "").status() == 401
+      }
+    }
+  })
+}
+
+fn staff_and_keys(admin: TestClient) -> Text { admin.get("/staff").body + admin.get("/keys").body }
+
+// README.md says to check the staff and keys after a removal, so nothing may slip in later.
+test "an admin who races with their removal adds nothing after it, and can't strike first" {
+  with_server(() => {
+    thief = newcomer("admin", true)
+    restart_with_admin("second")
+    second = newcomer("second", true)
+    seen = simulate(only: [], () => tasks.map_index(4, i => match i {
+      0 => {
+        expect second.client.delete("/staff/{thief.id}").status() == 204
+        staff_and_keys(second.client)
+      }
+      1 => thief.client.post("/staff", `{"name":"bo","password":"bo password"}`).body
+      2 => thief.client.post("/keys", `{"label":"spare","password":"admin password"}`).body
+      else => thief.client.delete("/staff/{second.id}").body
+    }))
+
+    expect staff_and_keys(second.client) == seen[0]
   })
 }
 
