@@ -22,9 +22,7 @@ Each has the answer that the program gives today.
    both say late with different times. A row that only one system has isn't a conflict.
 7. **Who may use it?** One server is one school, and nobody can sign themselves up. A district
    script's key can upload and can download the merged file, and nothing else.
-8. **What if the admin leaves, or their password is stolen?** Nobody can remove them. Starting with a
-   new `ADMIN_NAME` adds a second admin, but the first keeps their access until someone who knows
-   their password changes it. The alternative is that a new admin replaces the old one.
+8. **What if the admin leaves, or their password is stolen?** Settled: see README.md's steps.
 9. **Are ids that only look alike the same student?** No. `Zoë` is two students if one system writes
    its accent as a separate character, and then one's excuse doesn't cover the other's absence. The
    alternatives are to normalize ids, or to check them against a roll.
@@ -48,6 +46,7 @@ Each has the answer that the program gives today.
 6. Only the school's staff, and scripts with a live key, can see or change attendance.
 7. No day grows too large for the admin to delete.
 8. A newly merged record's status is one that a row gave for that student-period.
+9. A removed admin can see and change nothing, and the newest admin can never be removed.
 
 ## Other rules
 - Students and periods are matched exactly, once the spaces around them are trimmed, including
@@ -76,4 +75,6 @@ Each has the answer that the program gives today.
 - The merged file is made for spreadsheets. It begins with a byte-order mark, and a cell that could
   run as a formula gets a `'` in front.
 - A key belongs to the school, and works until it's revoked. Making one needs the admin's password.
+- Admins who were added before one could remove another are ranked by the server's clock at the time.
+  Any admin who has been added since outranks them all, whatever the clock says.
 - To replace a member's forgotten password, the admin removes them and adds them again.

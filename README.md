@@ -42,6 +42,19 @@ A district script needs a key, which it sends in place of the token. The key is 
 
     curl $URL/keys -H "$AUTH" --json '{"label": "nightly", "password": "a long password"}'
 
+## Replacing an admin
+
+If an admin leaves, or their password is stolen:
+
+1. Restart the server with a new `ADMIN_PASSWORD`, and an `ADMIN_NAME` that no admin has ever had and
+   no member has now. Any other name adds nobody. Adding an admin removes nobody.
+2. Sign in as the new admin, and find the old one's `id` with `GET /staff`.
+3. Send `DELETE /staff/:id`. It answers 204, and ends their sessions at once.
+4. Afterwards, check `GET /staff` and `GET /keys`, and delete any that you don't trust. The accounts
+   and keys that the old admin made keep working, and they may know those passwords and keys.
+
+An admin can remove any earlier admin, but gets 403 for themselves or a later one.
+
 ## Routes
 
 | Route | Who | What it does |
@@ -113,4 +126,5 @@ Only tested:
   it's acknowledged. Also uploads that race with each other, a new schedule or a delete.
 - Signing in, which staff and keys may use each route, and that no reply to a stranger, a removed
   member or a revoked key depends on what was uploaded.
+- Who may remove whom, that the newest admin stays, and that every route refuses a removed admin.
 - The largest upload, and deleting the largest day, which test/run.py tries on the built server.

@@ -6,5 +6,7 @@ limits src/main.stet
   may read $BACKUP_SENT
   // `including` lets an operator link a subfolder to another disk, which they name in MORE_DATA.
   may edit ($DATA or data) including $MORE_DATA
+  // This skips the check on who outranks whom.
+  only src/accounts may use members.allowed_by_app
   // The rules in State.rules are proved for every change that doesn't call this.
   nobody may use saved_state.Tx.skip_proof

@@ -1,5 +1,5 @@
-// Staff accounts. Nobody can sign themselves up, since the data is about children. The admin comes
-// from the server's settings, and adds the others.
+// Staff accounts. Nobody can sign themselves up, since the data is about children. Admins come from
+// the server's settings, and add the others.
 import json { Json }
 import server/account
 import server/http { Anyone, Created, NoLimit, Reply, Request, Response, SignedIn }
@@ -7,8 +7,8 @@ import server/members
 import server/verbs { Verbs }
 import ./state { admin_role, database }
 
-// The library calls its higher role "staff". Here all members are staff, and that role is the
-// admin.
+// The library calls its higher roles "staff". Here all members are staff, and those roles are the
+// admins'.
 pub type Admin = http.Staff<Text>
 
 pub fn add_routes(edit router: http.Router<Text>) {
@@ -61,9 +61,34 @@ fn add_staff(admin: Admin, request: Request, new: NewStaff) -> Response {
   })
 }
 
+// Each new admin outranks everyone so far. So they can remove the earlier admins, and a thief can't
+// shut out their replacement.
+pub fn next_admin_role(staff: [members.Member]) -> Int {
+  claim result >= admin_role and every member in staff { member.role < result }
+
+  var role = admin_role
+  for member in staff { role = max(role, member.role + 1) }
+
+  role
+}
+
+// Earlier releases gave every admin the same role, so only the order of `staff` tells those apart.
+// That order comes from the clock, which is why it isn't used for the rest.
+fn is_earlier_peer(staff: [members.Member], id: Str, admin: Admin) -> Bool {
+  peers = staff.filter(member => member.role == admin.role)
+  peers.find_where(peer => peer.id == id) is some(at)
+    and peers[at + 1..].any(peer => peer.id == admin.id)
+}
+
 fn remove_staff(admin: Admin, request: Request, id: Str) -> Response {
   database.write(request, admin, (_, tx) => {
-    members.remove_account(edit tx, id, members.as_staff(admin), database)
+    permission = if is_earlier_peer(tx.members.list().items, id, admin) {
+      members.allowed_by_app()
+    } else {
+      members.as_staff(admin)
+    }
+
+    members.remove_account(edit tx, id, permission, database)
     http.empty(204)
   })
 }

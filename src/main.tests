@@ -579,6 +579,39 @@ test "an admin can remove just the clerks and the earlier admins" {
   })
 }
 
+// Adds three admins with one role, as an earlier release did.
+fn add_old_admins() {
+  with saved_state.Store = saved_state_disk.open(database) {
+    members.add_admin_from_env("FIRST", "FIRST_PASSWORD", database, 1)
+    members.add_admin_from_env("SECOND", "SECOND_PASSWORD", database, 1)
+    members.add_admin_from_env("THIRD", "THIRD_PASSWORD", database, 1)
+  }
+}
+
+fn main_on_old_data() -> u8 {
+  add_old_admins() catch _ { return 1 }
+  main()
+}
+
+test "an earlier release's admins can be removed by the later ones among them, and by a new one" {
+  settings = [
+    "FIRST=cy",
+    "FIRST_PASSWORD=cy password",
+    "SECOND=bo",
+    "SECOND_PASSWORD=bo password",
+    "THIRD=ann",
+    "THIRD_PASSWORD=ann password",
+    "ADMIN_NAME=dee",
+    "ADMIN_PASSWORD=dee password",
+  ]
+  (by, at) = (each(0..4), each(0..4))
+  scenarios.run(main_on_old_data, settings: settings, () => {
+    admins = ["cy", "bo", "ann", "dee"].map(name => newcomer(name, true))
+    expect admins[by].client.delete("/staff/{admins[at].id}").status()
+      == if at < by { 204 } else { 403 }
+  })
+}
+
 test "every route refuses an admin who has been removed" {
   with_server(() => {
     admin = newcomer("admin", true)

@@ -8,6 +8,7 @@ import server/store
 import ./clock { Minute }
 import ./entry { Entry }
 
+// The first admin's role. Each later admin has a higher one.
 pub const admin_role = 1
 
 // A day is deleted in one change, which has to fit in a request's memory.
