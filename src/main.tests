@@ -166,6 +166,26 @@ test "one bad line refuses the whole upload, and is named" {
   })
 }
 
+test "a file that isn't UTF-8 is refused, and the line with the bad byte is named" {
+  line_end = each("\n", "\r\n")
+  lines = ["{header.trim()},name", "s1,2027-01-07,1,absent,,Ann", "s2,2027-01-07,1,absent,,Jos"]
+  with_server(() => {
+    admin = open_school()
+    refusal = send_form(admin, [
+      :file("class_register", "export.csv", "text/csv", concat([
+        lines.join(line_end),
+        [0xe9],
+        line_end,
+      ])),
+      :file("front_desk", "export.csv", "text/csv", header + desks_rows),
+    ])
+    expect refusal.status() == 422 and refusal.int_at("problems.size") == 1
+    expect refusal.text_at("problems.0.file") == "class_register"
+    expect refusal.int_at("problems.0.line") == 3
+    expect admin.get("/register").int_at("records.size") == 0
+  })
+}
+
 test "an upload needs exactly the two files" {
   with_server(() => {
     admin = open_school()
