@@ -133,6 +133,30 @@ expect problems_in("{header}s1,2027-01-07,1\n").size == 1
 expect problems_in("{header}s1,2027-01-07,1,absent,,extra\n").size == 1
 expect problems_in(header + "x,x,x,x,x\n".repeat(500)).size == 100
 
+test "the first bad byte is blamed on its own line, wherever it is" {
+  line_end = each("\n", "\r\n")
+  bad: List<u8> = each([0xe9], [0x80], [0xe2, 0x82], [0xed, 0xa0, 0x80], [0xff])
+  lines: List<Text> = [
+    "\u{feff},,",
+    "{header.trim()},note",
+    "",
+    "Zoë,2027-01-07,1,absent,,\"a note that",
+    "has two lines\"",
+    "s2,2027-01-07,1,absent,,",
+  ]
+  for index, line in lines {
+    above = lines[..index].map(it => "{it}{line_end}").join("")
+    below = lines[index + 1..].map(it => "{line_end}{it}").join("")
+    for at in 0..=line.size {
+      before = line.first_bytes(at)
+      file = concat([above, before, bad, line[before.size..], below])
+      expected = "{index + 1}: the file isn't UTF-8 text"
+      expect problems_in(file) == [expected]
+      expect problems_in(concat([file, line_end, bad])) == [expected]
+    }
+  }
+}
+
 test "a file can have 50,000 rows and no more" {
   row = "s1,2027-01-07,1,absent,\n"
   expect read(:front_desk, header + row.repeat(50_000)).rows.size == 50_000
