@@ -56,6 +56,7 @@ Each has the answer that the program gives today.
   100 periods, and there can be 5,000 schedules.
 - Both files have to be sent, but either may have only its header. A third file gets 400, and so does
   a text field that has either file's name.
+- A file that isn't UTF-8 gets one problem, which names the line that has its first bad byte.
 - Blank rows are skipped, even above the header. Any other row has to have as many cells as the header.
 - The earliest arrival in either system is kept, whatever its row's status. An absent row's time isn't
   an arrival, and nor is an excused row's that's before the period's start, so both are dropped. A

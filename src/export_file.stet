@@ -96,7 +96,8 @@ pub fn read(source: Source, bytes: [u8]) -> Contents {
   }
 
   var contents = Contents {}
-  text = bytes.utf8() else return unreadable(source, 1, "the file isn't UTF-8 text")
+  text = bytes.utf8()
+    else return unreadable(source, line_of_first_bad_byte(bytes), "the file isn't UTF-8 text")
   {
     // A named reader would refuse a short blank row, and extra columns that share a name.
     var reader = csv.reader(text, ',')
@@ -155,6 +156,11 @@ pub fn read(source: Source, bytes: [u8]) -> Contents {
 
 fn unreadable(source: Source, line: Int, message: Str) -> Contents {
   Contents { problems: [Problem { file: source, line, message }] }
+}
+
+fn line_of_first_bad_byte(bytes: [u8]) -> Int {
+  at = bytes.find_invalid_utf8() else panic("the file isn't UTF-8")
+  1 + bytes[..at].count(byte => byte == '\n')
 }
 
 fn column_name(heading: Str) -> Text {
