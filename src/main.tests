@@ -397,6 +397,26 @@ test "a period can't be moved or dropped on a day that has records" {
   })
 }
 
+fn is_blocked_by(reply: Reply, date: Str) -> Bool {
+  reply.status() == 409 and reply.text_at("message").contains(date)
+}
+
+test "a refused change of schedule names the earliest day that's in the way" {
+  with_server(() => {
+    admin = open_school()
+    rows = "s1,2072-03-01,1,present,\ns1,2072-01-07,1,present,\ns1,2027-01-07,1,present,"
+    expect upload(admin, rows, "").status() == 200
+    moved = `[{"name":"1","start":"08:30"}]`
+    for date in ["2072-01-07", "2072-03-01"] {
+      expect is_blocked_by(set_schedule(admin, "2027-02-01", moved), date)
+      expect admin.delete("/register/{date}").status() == 204
+    }
+
+    expect set_schedule(admin, "2027-02-01", moved).status() == 200
+    expect is_blocked_by(admin.delete("/schedules/2027-01-01"), "2027-01-07")
+  })
+}
+
 test "an upload that races with deleting its day and moving its period stays whole" {
   with_server(() => {
     admin = open_school()
