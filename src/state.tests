@@ -77,3 +77,37 @@ test "no change grows a day past what can be deleted, and any other is allowed" 
     expect is_allowed(before, 0, state => state.register.put(slot, excused))
   }
 }
+
+// January's first four days. A day's start is that of the latest schedule that isn't after it.
+fn january(day: Int) -> Date { Date { year: 2027, month: 1, day: day + 1 } }
+fn start_on(starts: [Minute?], day: Int) -> Minute? { starts[..=day].filter_map(it => it).last() }
+
+test "a refused change of schedule names the first recorded day whose period would move" {
+  choices: List<Minute?> = [none, 480, 490]
+  starts: List<Minute?> = [480, each(choices), each(choices), each(choices)]
+  is_recorded = List.filled_by(4, _ => each(false, true))
+  var before = State {}
+  for day, start in starts {
+    if start is some(minute) { before.schedules.put(january(day), starting_at(minute)) }
+    if not is_recorded[day] { continue }
+    in_force = start_on(starts, day) else panic("the first day has a schedule")
+    entry = Entry.of(:front_desk, Mark { status: :absent }, in_force)
+    before.register.put((january(day), "s{9 - day}", "1"), entry)
+  }
+
+  for from in 0..4 {
+    for choice in choices {
+      var changed = copy starts, state = copy before, named: Text? = none
+      changed[from] = choice
+      state.change_schedule(january(from), choice.map(start => starting_at(start))) catch e {
+        named = e.public_message().words().filter(word => word.starts_with("2027-")).join(" ")
+      }
+
+      in_the_way = [0, 1, 2, 3].first_where(day => {
+        is_recorded[day] and start_on(changed, day) != start_on(starts, day)
+      })
+
+      expect named == in_the_way.map(day => "{january(day)}")
+    }
+  }
+}
