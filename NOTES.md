@@ -32,7 +32,7 @@ Each has the answer that the program gives today.
 11. **Should the form's other text fields be refused?** They're ignored, even one that holds a third
     export, such as curl's `-F annex=<file`. Refusing them would also refuse a named submit button.
 12. **Should unlikely dates and times be refused?** They aren't. A row dated 2072 is stored, and then
-    blocks moving a period until that day is found and deleted. `late,20:20` is 740 minutes late for
+    blocks moving a period until that day is deleted. `late,20:20` is 740 minutes late for
     08:00. A period that's added with the wrong start can't be mended on days that have records, even
     if none is for that period.
 
@@ -71,7 +71,8 @@ Each has the answer that the program gives today.
 - A row is refused if no schedule is in force on its date, or that schedule lacks its period.
 - An upload never removes a record, even if a system has since dropped that row. The admin can delete
   the day, which is then uploaded again.
-- Moving or dropping a period on a day that has records gets 409, until that day is deleted.
+- Moving or dropping a period on a day that has records gets 409, until that day is deleted. The
+  message names the earliest such day, whether a schedule is being set or deleted.
 - Records are in order of date, student and period, and the last two are sorted as text.
 - The merged file is made for spreadsheets. It begins with a byte-order mark, and a cell that could
   run as a formula gets a `'` in front.

@@ -122,6 +122,7 @@ Only tested:
   merge, and sending the merged file. The whole server is compared with a plain model, over series of
   uploads, schedule changes, deleted days and power cuts.
 - Which records count as conflicts, the two lists, and the counts in an upload's reply.
+- Which line a bad byte is blamed on, and which day a refused change of schedule names.
 - That an upload is saved whole or not at all through crashes and disk faults, and is never lost once
   it's acknowledged. Also uploads that race with each other, a new schedule or a delete.
 - Signing in, which staff and keys may use each route, and that no reply to a stranger, a removed

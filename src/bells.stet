@@ -61,9 +61,9 @@ spec fn State.governs_a_record(self, from: Date) -> Bool {
   any slot: Slot { @is_under(from, slot.0) and @register.row(slot) is not none }
 }
 
-// Whether any day has records, from this date until the next schedule takes over.
-fn State.has_records_under(self, from: Date) -> Bool {
-  claim result == @governs_a_record(from)
+// The first day that has records, from this date until the next schedule takes over.
+fn State.first_recorded_day_under(self, from: Date) -> Date? {
+  claim (result is not none) == @governs_a_record(from)
 
   proof walks_compare_dates(from)
   first = @register.all().from(from).limit(1).keys().first()
@@ -71,7 +71,7 @@ fn State.has_records_under(self, from: Date) -> Bool {
     if from <= slot.0 and @register.row(slot) is not none { first is some(key) and key.0 <= slot.0 }
   }
 
-  (first_day, _, _) = first else return false
+  (first_day, _, _) = first else return none
   proof walks_compare_dates(first_day)
   between = @schedules.all().after(from).through(first_day)
   prove every day: Date {
@@ -79,7 +79,7 @@ fn State.has_records_under(self, from: Date) -> Bool {
   }
 
   prove if between.plan.rows.size() > 0 { between.plan.rows.has(between.plan.rows.keys()[0]) }
-  between.count() == 0
+  if between.count() == 0 { first_day } else { none }
 }
 
 spec fn has_bells_of(now: Schedule?, was: Schedule?) -> Bool {
@@ -87,15 +87,15 @@ spec fn has_bells_of(now: Schedule?, was: Schedule?) -> Bool {
   now is some(after) and every period, start in before.starts { after.starts.get(period) == start }
 }
 
-// Whether the days from this date until the next schedule have no records, or else still have every
-// period of the schedule that `was` in force, at the same time.
-fn State.keeps_bells(self, from: Date, was: Schedule?) -> Bool {
-  claim result == (has_bells_of(@in_force_on(from), was) or not @governs_a_record(from))
+// The first day with records, from this date until the next schedule, unless those days still have
+// every period of the schedule that `was` in force, at the same time.
+fn State.day_in_the_way(self, from: Date, was: Schedule?) -> Date? {
+  claim (result is none) == (has_bells_of(@in_force_on(from), was) or not @governs_a_record(from))
 
-  before = was else return true
+  before = try was
   is_same = @schedule_on(from) is some(now)
     and before.starts.all((period, start) => now.starts.get(period) == start)
-  is_same or not @has_records_under(from)
+  if is_same { none } else { @first_recorded_day_under(from) }
 }
 
 // Sets the schedule that begins on this date, or with none, deletes it. If this fails, the state
@@ -114,9 +114,12 @@ pub fn State.change_schedule(edit self, from: Date, take schedule: Schedule?) {
     none => @schedules.remove(from)
   }
 
-  if not @keeps_bells(from, was) {
+  if @day_in_the_way(from, was) is some(day) {
+    // The message is logged too. A date is safe there, since it says nothing of any student.
     fail error.conflict(
-      "That would move or drop a period on a day that has records. Delete that day first."
+      error.any_text(
+        "That would move or drop a period on a day that has records. Delete {day} first."
+      )
     )
   }
 

@@ -55,7 +55,7 @@ pub State is saved_state.Stored {
     proved require kept_none_lost
 
     bells_stay = schedules.all_changes(before.schedules, (from, _, _) => {
-      after.keeps_bells(from, before.schedule_on(from))
+      after.day_in_the_way(from, before.schedule_on(from)) is none
     })
 
     kept_bells_stay =
