@@ -347,6 +347,15 @@ test "an excuse's early time is dropped where one file has the student-period tw
   })
 }
 
+test "two ids that differ after two spaces in a row are two students" {
+  with_server(() => {
+    admin = open_school()
+    reply = upload(admin, first_period(["Ann  Lee,absent,"]), first_period(["Ann  Ray,excused,"]))
+    expect reply.body == `{"records":2,"conflicts":0}`
+    expect merged_rows(admin) == first_period(["Ann  Lee,absent,,", "Ann  Ray,excused,,"])
+  })
+}
+
 test "the merged file quotes commas, keeps leading zeros and defuses formulas" {
   with_server(() => {
     admin = open_school()
