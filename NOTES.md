@@ -47,6 +47,7 @@ Each has the answer that the program gives today.
 7. No day grows too large for the admin to delete.
 8. A newly merged record's status is one that a row gave for that student-period.
 9. A removed admin can see and change nothing, and the newest admin can never be removed.
+10. Two ids that differ, other than by the spaces at their ends, are two students.
 
 ## Other rules
 - Students and periods are matched exactly, once the spaces around them are trimmed, including

@@ -85,9 +85,10 @@ Proved, for all inputs:
 
 - **Reading an export.** Unless it reports a problem, it gives one row for each line below the
   header that isn't blank, with that line's student, date, period and status, and its arrival if
-  that's written as HH:MM. An absent row has no arrival. As in any CSV, lines that are inside quotes
-  are part of a cell, and aren't rows. Which files have problems, trimming the spaces around a cell,
-  and other forms of time are only tested.
+  that's written as HH:MM. An absent row has no arrival. Every kind of space is taken off a cell's two
+  ends, and nothing else is, so ids that differ in any other way stay different. As in any CSV, lines
+  that are inside quotes are part of a cell, and aren't rows. Which files have problems, and other
+  forms of time, are only tested.
 - **Accepting rows.** An upload's rows are refused just when one has no period in its day's schedule,
   or is late before that period starts. That leaves out the limits on size. A refused upload changes
   nothing.

@@ -7,7 +7,7 @@ import time { Date }
 import ./clock { Minute }
 import ./entry { Source }
 import ./mark { Mark, Status }
-import ./spaces
+import ./spaces { trimmed }
 import ./state { PeriodName, Slot, StudentId }
 
 // An upload is saved in one change, which other writers wait for.
@@ -62,11 +62,6 @@ spec fn says(header: [Text], cells: [Text], row: Row) -> Bool {
       and (if is_named(heading, "status") { cell.lower_ascii() == row.mark.status.name })
       and (if is_named(heading, "arrival") { has_arrival(row.mark, cell) })
   }
-}
-
-// A proof's text can be longer than any that the code could hold.
-spec fn trimmed(cell: Str) -> Str {
-  if cell.size <= Size.max_items() { spaces.trim(cell) } else { cell }
 }
 
 spec fn is_named(heading: Str, name: [u8]) -> Bool {
