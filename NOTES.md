@@ -1,40 +1,7 @@
 # Notes
 
 ## Open questions about the spec
-Each has the answer that the program gives today.
-
-1. **Which status wins, apart from excused over absent?** The order is late, present, excused,
-   absent. So a student whom either system saw is never reported as away, and an excuse doesn't
-   cancel a late arrival.
-2. **Does the arrival time on a row that isn't late count?** Settled: see the rules on arrivals.
-3. **What if a late row's arrival is before the period's start?** Its late minutes would be negative,
-   and the likely cause is a 12-hour clock or the wrong schedule. The upload is refused.
-4. **Where does a period's start come from?** The exports don't have it, so staff enter bell
-   schedules, each of which is in force from a date until the next one.
-5. **What does a second upload of a student-period do?** Each system's newest record replaces that
-   system's older one, and is merged with the other system's newest. So a correction goes through,
-   and an excuse isn't lost when a later export from the same system leaves that row out. This is the
-   one case where the file matters: a later absent row replaces its own system's excuse, but not the
-   other's. So an old export that's sent again can undo an excuse, with no warning. If two files are
-   sent the wrong way round, their records stay under the wrong system until that day is deleted. The
-   alternative is that an excuse always stays, and can only be withdrawn by deleting the day.
-6. **What is a conflict?** Both systems have the student-period, and they give different statuses, or
-   both say late with different times. A row that only one system has isn't a conflict.
-7. **Who may use it?** One server is one school, and nobody can sign themselves up. A district
-   script's key can upload and can download the merged file, and nothing else.
-8. **What if the admin leaves, or their password is stolen?** Settled: see README.md's steps.
-9. **Are ids that only look alike the same student?** No. `Zoë` is two students if one system writes
-   its accent as a separate character, and then one's excuse doesn't cover the other's absence. The
-   alternatives are to normalize ids, or to check them against a roll.
-10. **May a cell run over several lines?** Yes, in quotes, as CSV allows. So in a file that's typed by
-    hand, a ditto mark (`"`) in two rows' notes makes the second row, and any between, part of the
-    first one's note. They're left out with no warning. The alternative is to refuse such cells.
-11. **Should the form's other text fields be refused?** They're ignored, even one that holds a third
-    export, such as curl's `-F annex=<file`. Refusing them would also refuse a named submit button.
-12. **Should unlikely dates and times be refused?** They aren't. A row dated 2072 is stored, and then
-    blocks moving a period until that day is deleted. `late,20:20` is 740 minutes late for
-    08:00. A period that's added with the wrong start can't be mended on days that have records, even
-    if none is for that period.
+None.
 
 ## Rules that must always hold
 1. It makes no difference to the merge of two records which file each came from.
@@ -50,15 +17,27 @@ Each has the answer that the program gives today.
 10. Two ids that differ, other than by the spaces at their ends, are two students.
 
 ## Other rules
+- A student whom either system saw is never reported as away, and an excuse doesn't cancel a late
+  arrival, since statuses win in the order late, present, excused, absent.
+- Each system's newest record of a student-period replaces that system's older one, even an excuse,
+  since that's how a correction goes through. It's then merged with the other system's newest. So an
+  excuse isn't lost when a later export leaves that row out, or when the other system says absent.
+- If two files are sent the wrong way round, their records stay under the wrong system until that day
+  is deleted.
+- A conflict is a student-period that both systems have, where they give different statuses, or both
+  say late with different times. A row that only one system has isn't a conflict.
 - Students and periods are matched exactly, once the spaces around them are trimmed, including
-  no-break and zero-width ones. So `007` isn't `7`, and `S1` isn't `s1`. Statuses and column names
-  ignore case, and extra columns are ignored.
+  no-break and zero-width ones. So `007` isn't `7`, and `S1` isn't `s1`. Ids aren't normalized, or
+  checked against a roll. Statuses and column names ignore case, and extra columns are ignored.
 - A student's id can have 100 bytes, a period's name 32 and a file 200 columns. A schedule can have
   100 periods, and there can be 5,000 schedules.
 - Both files have to be sent, but either may have only its header. A third file gets 400, and so does
-  a text field that has either file's name.
+  a text field that has either file's name. Other text fields are ignored, even one that holds a
+  third export, such as curl's `-F annex=<file`.
 - A file that isn't UTF-8 gets one problem, which names the line that has its first bad byte.
 - Blank rows are skipped, even above the header. Any other row has to have as many cells as the header.
+- A cell in quotes may run over several lines. So a ditto mark (`"`) in two rows' notes makes the
+  second row, and any between, part of the first one's note. They're left out with no warning.
 - The earliest arrival in either system is kept, whatever its row's status. An absent row's time isn't
   an arrival, and nor is an excused row's that's before the period's start, so both are dropped. A
   present row's time before the start makes a late student present.
@@ -69,15 +48,21 @@ Each has the answer that the program gives today.
 - Seconds in a time are dropped. A late arrival in the period's first minute is 0 minutes late.
 - A late row may have no arrival. If neither system has one, the late minutes are empty.
 - Only a late record has late minutes, even if another has an arrival after the period's start.
-- A row is refused if no schedule is in force on its date, or that schedule lacks its period.
+- A period's start comes from the bell schedules that staff enter. A row is refused if no schedule is
+  in force on its date, or that schedule lacks its period.
+- A late row whose arrival is before the period's start is refused. Other unlikely dates and times
+  aren't: a row dated 2072 is stored, and `late,20:20` is 740 minutes late for 08:00.
 - An upload never removes a record, even if a system has since dropped that row. The admin can delete
   the day, which is then uploaded again.
 - Moving or dropping a period on a day that has records gets 409, until that day is deleted. The
-  message names the earliest such day, whether a schedule is being set or deleted.
+  message names the earliest such day, whether a schedule is being set or deleted. That's so even if
+  none of the day's records is for that period.
 - Records are in order of date, student and period, and the last two are sorted as text.
 - The merged file is made for spreadsheets. It begins with a byte-order mark, and a cell that could
   run as a formula gets a `'` in front.
-- A key belongs to the school, and works until it's revoked. Making one needs the admin's password.
-- Admins who were added before one could remove another are ranked by the server's clock at the time.
-  Any admin who has been added since outranks them all, whatever the clock says.
+- One server is one school, and nobody can sign themselves up.
+- A key belongs to the school, and works until it's revoked. Making one needs an admin's password. It
+  can upload and can download the merged file, and nothing else.
+- Among admins who were added by a release that couldn't remove them, which is the earlier goes by the
+  server's clock at the time. Any admin who has been added since is later, whatever the clock says.
 - To replace a member's forgotten password, the admin removes them and adds them again.

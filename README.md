@@ -6,7 +6,7 @@ the records where the two systems conflict, and serves the merged file for the d
 
 Statuses win in the order late, present, excused, absent, and the earliest recorded arrival is kept.
 An absent row's time isn't an arrival, and nor is an excused row's from before the period's start.
-NOTES.md has the details, and the questions that the spec leaves open.
+NOTES.md has the details.
 
 ## Running it
 
@@ -76,6 +76,15 @@ An export is UTF-8 CSV with the columns `student`, `date`, `period`, `status` an
 can have 50,000 rows, and an upload 20 MiB. A day can have 100,000 records, and an upload that would
 give it more gets 409 and saves nothing. One download can be 128 MiB, which is over a year for 2,000
 students. Past that it gets 422, so ask for fewer days.
+
+## Limits to know about
+
+- **An old export that's sent again can undo its own system's excuse,** with no warning. A system's
+  newest record replaces its older one, since that's how a correction goes through.
+- **A present row's time is believed,** even if it's 00:00 or on the 12-hour clock. So `present,1:20`
+  cancels the other system's `late,13:20`. That's listed as a conflict.
+- **Ids that only look alike are different students.** `Zoë` is two students if one system writes its
+  accent as a separate character, and then one's excuse doesn't cover the other's absence.
 
 ## What's proved, and what's tested
 
