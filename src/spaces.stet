@@ -62,6 +62,7 @@ fn trim_start(text: Str) -> Str {
 
   var kept = text
   loop {
+    // Taking off a space doesn't change what's left in the end.
     invariant without_first_spaces(kept) == without_first_spaces(text)
 
     var rest = kept

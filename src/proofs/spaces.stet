@@ -12,10 +12,7 @@ proof fn first_spaces_are_spaces(text: [u8]) {
 
   if not has_space_at(text, 0) { return }
   width = utf8_width(text[0])
-  utf8_rest(text)
-  utf8_chars_cut(text, width)
   first_spaces_are_spaces(text[width..])
-  spaces_join(text[..width], text[width..text.size - kept.size])
 }
 
 proof fn last_spaces_are_spaces(text: [u8]) {
@@ -29,17 +26,11 @@ proof fn last_spaces_are_spaces(text: [u8]) {
 
   at = last_char_at(text)
   if not has_space_at(text, at) { return }
-  utf8_chars_cut(text, at)
   last_spaces_are_spaces(text[..at])
-  prove at + utf8_width(text[at]) == text.size
-  prove is_all_spaces(text[at..])
   spaces_join(text[kept.size..at], text[at..])
 }
 
 proof fn spaces_join(a: [u8], b: [u8]) {
   require is_all_spaces(a), is_all_spaces(b)
   claim is_all_spaces(a + b)
-
-  utf8_join(a, b)
-  utf8_chars_join(a, b)
 }

@@ -85,7 +85,6 @@ proof fn row_is_honored(stored: Entry?, before: Entry?, rows: [Row], row: Row) {
   claim stored is some(entry) and honors(entry.merged, row.mark, entry.start)
 
   marks_are_the_rows(rows, row.slot, row.source)
-  prove marks_that_count(before, rows, row.slot, row.source).has(row.mark)
 }
 
 proof fn two_rows_are_merged(stored: Entry?, before: Entry?, rows: [Row], a: Row, b: Row) {
@@ -101,8 +100,6 @@ proof fn two_rows_are_merged(stored: Entry?, before: Entry?, rows: [Row], a: Row
     and mark_from(entry, b.source) == b.mark.without_placeholder(entry.start)
 
   entry = stored else return
-  marks_are_the_rows(rows, a.slot, a.source)
-  marks_are_the_rows(rows, a.slot, b.source)
   prove every given in marks_in(rows, a.slot, a.source) { given == a.mark }
   prove every given in marks_in(rows, a.slot, b.source) { given == b.mark }
   prove is_merge_of(mark_from(stored, a.source), marks_in(rows, a.slot, a.source), entry.start)
