@@ -1,24 +1,33 @@
 # Notes
 
 ## Open questions about the spec
-None.
+- Should a ruling lapse when all that an upload changes is to drop an excuse's early time, which an old
+  release had saved? The lists then show something else for that system, but its rows were only
+  repeated or left out. For now the ruling stands, since the upload told the office nothing new.
 
 ## Rules that must always hold
 1. It makes no difference to the merge of two records which file each came from.
-2. A student whom either system's newest record excuses is never reported absent.
-3. When both records are late, the earlier arrival is kept, and the late minutes are that arrival
-   minus the period's start in the schedule in force that day. Late minutes are never negative.
+2. Whatever the order of rulings and uploads, a student whom either system's newest record excuses is
+   never reported absent.
+3. Whatever the order of rulings and uploads, two late records give the earlier arrival. Late minutes
+   are the reported arrival minus the period's start in the schedule in force that day, and are never
+   negative.
 4. Every student-period in either file is in the merged register and the merged file exactly once.
 5. An upload is saved whole or not at all, and one that was acknowledged is never lost.
 6. Only the school's staff, and scripts with a live key, can see or change attendance.
 7. No day grows too large for the admin to delete.
-8. A newly merged record's status is one that a row gave for that student-period.
+8. A newly merged record's status is one that a row gave for that student-period. Only a standing
+   ruling has any other status reported.
 9. A removed admin can see and change nothing, and the newest admin can never be removed.
 10. Two ids that differ, other than by the spaces at their ends, are two students.
+11. A ruling, once acknowledged, is what the district gets until it's replaced, withdrawn, deleted
+    with its day or lapses, and every lapsed one is in the unsettled list.
+12. A request to make or withdraw rulings is saved whole or not at all.
+13. Only signed-in staff ever see a ruling's reason. It's never in the merged file or the log.
 
 ## Other rules
-- A student whom either system saw is never reported as away, and an excuse doesn't cancel a late
-  arrival, since statuses win in the order late, present, excused, absent.
+- Unless a ruling says so, a student whom either system saw is never reported as away, and an excuse
+  doesn't cancel a late arrival, since statuses win in the order late, present, excused, absent.
 - Each system's newest record of a student-period replaces that system's older one, even an excuse,
   since that's how a correction goes through. It's then merged with the other system's newest. So an
   excuse isn't lost when a later export leaves that row out, or when the other system says absent.
@@ -57,6 +66,16 @@ None.
 - Moving or dropping a period on a day that has records gets 409, until that day is deleted. The
   message names the earliest such day, whether a schedule is being set or deleted. That's so even if
   none of the day's records is for that period.
+- A ruling lapses when an upload changes either system's status or arrival, or brings a system's first
+  row, unless the merge then has exactly the ruling's status and arrival. So a ruling of present,
+  which has no arrival, lapses when the systems change to `present,07:55`.
+- A lapsed ruling never stands again, even if the rows change back or the systems catch up later.
+- A ruling's status is in lower case. Its arrival is read as in an upload, so `8:10` and `08:10:30` are
+  08:10. A ruling of late with no arrival reports none, even if a system has one.
+- A ruling's reason is kept as it was sent, with any spaces around it.
+- In a ruling or a withdrawal, an id or a period that's blank or too long gets 400, and a repeated
+  period counts toward the 100. As a list's `student`, such an id gives an empty list, even `student=`.
+- Any member can replace or withdraw any other's ruling, and no history of rulings is kept.
 - Records are in order of date, student and period, and the last two are sorted as text.
 - The merged file is made for spreadsheets. It begins with a byte-order mark, and a cell that could
   run as a formula gets a `'` in front.
