@@ -4,6 +4,7 @@ import json { Json }
 import multipart
 import time { Date }
 import server/http { Request, Response, SignedIn }
+import server/store
 import server/verbs { Verbs }
 import ./accounts { Admin }
 import ./clock
@@ -11,7 +12,9 @@ import ./entry { Entry, Source }
 import ./export_file { max_problems, Problem }
 import ./keys
 import ./mark { Mark, Status }
-import ./state { database, Slot }
+import ./spaces
+import ./state { database, Slot, State, StudentId }
+import ./student_records
 import ./upload
 
 const upload_limits = http.Options { max_body: 20 << 20, cpu: 20s, time_limit: 120s }
@@ -133,20 +136,77 @@ pub fn Days.check(self) { error.check(@from <= @to, "from is after to") }
 type PageSize = Int where 1 <= it <= 1_000
 data Paging is http.Query { cursor: Text = "", limit: PageSize = 200 }
 
-fn list_register(_: SignedIn<Text>, request: Request, days: Days, paging: Paging) -> RecordsView {
+// A blank `student` names nobody, and mustn't be taken to mean everyone.
+data Filter { student: Text? }
+Filter is http.Query { null_is_none = false }
+
+type Listing = register | conflicts
+
+fn Listing.has(self, entry: Entry) -> Bool {
+  match self {
+    :register => true
+    :conflicts => entry.is_conflict()
+  }
+}
+
+fn Listing.page(self, state: State, days: Days, paging: Paging) -> store.Page<RecordView> {
+  (Days { from, to }, Paging { cursor, limit }) = (days, paging)
+  match self {
+    :register => state.register.all().from(from).through(to).page(cursor, limit, record_view)
+    :conflicts => {
+      rows = state.register.all_by(it => it.conflicts).from(from).through(to)
+      rows.page(cursor, limit, record_view)
+    }
+  }
+}
+
+fn Listing.reply(
+  self,
+  request: Request,
+  days: Days,
+  filter: Filter,
+  paging: Paging,
+) -> RecordsView {
   days.check()
   database.read(request, state => {
-    rows = state.register.all().from(days.from).through(days.to)
-    page = rows.page(paging.cursor, paging.limit, (slot, entry) => record_view(slot, entry))
-    RecordsView { records: page.items, next: page.next }
+    asked = filter.student else {
+      page = @page(state, days, paging)
+      return RecordsView { records: page.items, next: page.next }
+    }
+
+    student = StudentId.of(spaces.trim(asked)) else return RecordsView { records: [], next: none }
+    page = student_records.page(
+      state,
+      student,
+      days.from,
+      days.to,
+      paging.cursor,
+      paging.limit,
+      entry => @has(entry),
+    )
+    RecordsView {
+      records: page.items.map(((slot, entry)) => record_view(slot, entry)),
+      next: page.next,
+    }
   })
 }
 
-fn list_conflicts(_: SignedIn<Text>, request: Request, days: Days, paging: Paging) -> RecordsView {
-  days.check()
-  database.read(request, state => {
-    rows = state.register.all_by(it => it.conflicts).from(days.from).through(days.to)
-    page = rows.page(paging.cursor, paging.limit, (slot, entry) => record_view(slot, entry))
-    RecordsView { records: page.items, next: page.next }
-  })
+fn list_register(
+  _: SignedIn<Text>,
+  request: Request,
+  days: Days,
+  filter: Filter,
+  paging: Paging,
+) -> RecordsView {
+  Listing.register.reply(request, days, filter, paging)
+}
+
+fn list_conflicts(
+  _: SignedIn<Text>,
+  request: Request,
+  days: Days,
+  filter: Filter,
+  paging: Paging,
+) -> RecordsView {
+  Listing.conflicts.reply(request, days, filter, paging)
 }

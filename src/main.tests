@@ -279,6 +279,43 @@ test "a conflict shows both systems' records, until a correction settles it" {
   })
 }
 
+// One student
+
+test "a list can be narrowed to one student, who is matched as in an upload" {
+  with_server(() => {
+    admin = open_school()
+    expect upload(admin, teachers_rows, desks_rows).status() == 200
+    for id in ["s2", "%20s2%C2%A0"] {
+      expect records_in(admin.get("/register?student={id}"))
+        == ["s2 1 late 12", "s2 2 present null"]
+      expect records_in(admin.get("/conflicts?student={id}")) == ["s2 1 late 12"]
+    }
+
+    for id in ["S2", "s", "s9", "", "%20", "s".repeat(101)] {
+      for path in ["/register", "/conflicts"] {
+        expect admin.get("{path}?student={id}").body == `{"records":[],"next":null}`
+      }
+    }
+  })
+}
+
+test "one student's records are read by days and in pages" {
+  with_server(() => {
+    admin = open_school()
+    rows = [4, 5, 6, 7, 8].map(day => {
+      "s0,2027-01-0{day},1,absent,\ns1,2027-01-0{day},1,late,08:0{day}\n"
+    })
+
+    expect upload(admin, rows.join(""), "").status() == 200
+    path = "/register?student=s1&from=2027-01-05&to=2027-01-07&limit=2"
+    first = admin.get(path)
+    second = admin.get("{path}&cursor={first.text_at("next")}")
+    expect records_in(first) == ["s1 1 late 5", "s1 1 late 6"]
+    expect records_in(second) == ["s1 1 late 7"] and second.json_at("next") == "null"
+    expect admin.get("/register?student=s1&from=2027-01-06&to=2027-01-05").status() == 400
+  })
+}
+
 // The district's file
 
 const file_header = "student,date,period,status,arrival,late_minutes"
