@@ -26,6 +26,7 @@ pub fn add_routes(edit router: http.Router<Text>) {
 
   router.read("GET /register", list_register)
   router.read("GET /conflicts", list_conflicts)
+  router.read("GET /unsettled", list_unsettled)
   router.with(http.Options { cpu: 20s }, group => group.write("DELETE /register/:date", delete_day))
 }
 
@@ -140,12 +141,13 @@ data Paging is http.Query { cursor: Text = "", limit: PageSize = 200 }
 data Filter { student: Text? }
 Filter is http.Query { null_is_none = false }
 
-type Listing = register | conflicts
+type Listing = register | conflicts | unsettled
 
 fn Listing.has(self, entry: Entry) -> Bool {
   match self {
     :register => true
     :conflicts => entry.is_conflict()
+    :unsettled => entry.is_unsettled()
   }
 }
 
@@ -155,6 +157,10 @@ fn Listing.page(self, state: State, days: Days, paging: Paging) -> store.Page<Re
     :register => state.register.all().from(from).through(to).page(cursor, limit, record_view)
     :conflicts => {
       rows = state.register.all_by(it => it.conflicts).from(from).through(to)
+      rows.page(cursor, limit, record_view)
+    }
+    :unsettled => {
+      rows = state.register.all_by(it => it.unsettled).from(from).through(to)
       rows.page(cursor, limit, record_view)
     }
   }
@@ -209,4 +215,14 @@ fn list_conflicts(
   paging: Paging,
 ) -> RecordsView {
   Listing.conflicts.reply(request, days, filter, paging)
+}
+
+fn list_unsettled(
+  _: SignedIn<Text>,
+  request: Request,
+  days: Days,
+  filter: Filter,
+  paging: Paging,
+) -> RecordsView {
+  Listing.unsettled.reply(request, days, filter, paging)
 }

@@ -80,6 +80,15 @@ pub fn Entry.is_conflict(self) -> Bool {
   @class_register is some(first) and @front_desk is some(second) and conflict(first, second)
 }
 
+// Whether the record needs a person. SPEC.md's own rules settle the other conflicts.
+pub fn Entry.is_unsettled(self) -> Bool {
+  match (@class_register?.status, @front_desk?.status) {
+    (some(:absent), some(:excused)) | (some(:excused), some(:absent)) => false
+    (some(:late), some(:late)) => false
+    else => @is_conflict()
+  }
+}
+
 // Whether each system's mark is the merge of these records from it.
 pub spec fn Entry.is_made_from(self, register_marks: [Mark], desk_marks: [Mark]) -> Bool {
   is_merge_of(@class_register, register_marks, @start)

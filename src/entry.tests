@@ -33,3 +33,12 @@ test "an entry that was saved with an excuse's early time is valid, and an uploa
   mended = saved.updated_by(each(teacher(late(500)), desk(Mark { status: :excused, arrival: 0 })))
   expect mended.merged == late(500) and mended.front_desk == excused
 }
+
+test "a conflict needs a person, unless it's absent against excused or late against late" {
+  marks = [absent, excused, Mark { status: :present }, late(485), late(490)]
+  needs_a_person = ["..xxx", "..xxx", "xx.xx", "xxx..", "xxx.."]
+  (row, column) = (each(0..5), each(0..5))
+  entry = teacher(marks[row]).combined_with(desk(marks[column]))
+  expect entry.is_unsettled() == (needs_a_person[row][column] == 'x')
+  expect not teacher(marks[row]).is_unsettled() and not desk(marks[row]).is_unsettled()
+}

@@ -279,6 +279,30 @@ test "a conflict shows both systems' records, until a correction settles it" {
   })
 }
 
+test "the few conflicts that need a person are listed apart from the rest, in full pages" {
+  set_time_limit(120s)
+  var teachers = "", desk = ""
+  for number in 1..=3_000 {
+    status = if number is 1 | 1_500 | 3_000 { "present" } else { "excused" }
+    teachers.add("t{number.zero_pad(4)},2027-01-08,1,absent,\n")
+    desk.add("t{number.zero_pad(4)},2027-01-08,1,{status},\n")
+  }
+
+  with_server(() => {
+    admin = open_school()
+    expect upload(admin, "s1,2027-01-07,1,absent,", "s1,2027-01-07,1,present,").status() == 200
+    expect upload(admin, teachers, desk).status() == 200
+    path = "/unsettled?from=2027-01-08&limit=2"
+    first = admin.get(path)
+    second = admin.get("{path}&cursor={first.text_at("next")}")
+    expect records_in(first) == ["t0001 1 present null", "t1500 1 present null"]
+    expect records_in(second) == ["t3000 1 present null"] and second.json_at("next") == "null"
+    expect records_in(admin.get("{path}&student=t1500")) == ["t1500 1 present null"]
+    expect records_in(admin.get("{path}&student=t0002")).is_empty()
+    expect records_in(admin.get("/unsettled?to=2027-01-07")) == ["s1 1 present null"]
+  })
+}
+
 // One student
 
 test "a list can be narrowed to one student, who is matched as in an upload" {
@@ -292,7 +316,7 @@ test "a list can be narrowed to one student, who is matched as in an upload" {
     }
 
     for id in ["S2", "s", "s9", "", "%20", "s".repeat(101)] {
-      for path in ["/register", "/conflicts"] {
+      for path in ["/register", "/conflicts", "/unsettled"] {
         expect admin.get("{path}?student={id}").body == `{"records":[],"next":null}`
       }
     }
@@ -838,6 +862,8 @@ fn set_up_customer(name: Str) -> Customer {
   (script, _) = new_script(admin, "{name}-script")
   (revoked, revoked_id) = new_script(admin, "{name}-revoked")
   expect upload(clerk, "{name},2027-01-07,1,absent,", "{name},2027-01-07,1,excused,").status()
+    == 200
+  expect upload(clerk, "{name},2027-01-07,2,absent,", "{name},2027-01-07,2,present,").status()
     == 200
 
   // The records fall under this schedule, which leaves the first one free to be deleted.

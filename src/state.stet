@@ -23,11 +23,12 @@ pub type Slot = (Date, StudentId, PeriodName)
 // A day's bells: when each period starts.
 pub data Schedule { starts: Map<PeriodName, Minute> }
 
-pub data RegisterIndexes { conflicts: store.Index<Date> }
+pub data RegisterIndexes { conflicts: store.Index<Date>, unsettled: store.Index<Date> }
 
 pub RegisterIndexes is store.Indexes<Slot, Entry> {
   fn add_keys(edit self, slot: Slot, entry: Entry) {
     if entry.is_conflict() { @conflicts.add(slot.0) }
+    if entry.is_unsettled() { @unsettled.add(slot.0) }
   }
 }
 
