@@ -12,6 +12,7 @@ import ./entry { Entry, Source }
 import ./export_file { max_problems, Problem }
 import ./keys
 import ./mark { Mark, Status }
+import ./ruling { Reason, Ruling }
 import ./spaces
 import ./state { database, Slot, State, StudentId }
 import ./student_records
@@ -87,6 +88,17 @@ fn delete_day(admin: Admin, request: Request, date: Date) -> Response {
 data MarkView { status: Status, arrival: Text? }
 MarkView is Json { writes_null = true }
 
+data RulingView {
+  status: Status,
+  arrival: Text?,
+  reason: Reason,
+  by: Text,
+  at: time.Timestamp,
+  lapsed: Bool,
+}
+
+RulingView is Json { writes_null = true }
+
 data RecordView {
   student: Text,
   date: Date,
@@ -97,6 +109,7 @@ data RecordView {
   conflict: Bool,
   class_register: MarkView?,
   front_desk: MarkView?,
+  ruling: RulingView?,
 }
 
 RecordView is Json { writes_null = true }
@@ -108,9 +121,15 @@ fn mark_view(mark: Mark) -> MarkView {
   MarkView { status: mark.status, arrival: mark.arrival.map(minute => clock.format(minute)) }
 }
 
+fn ruling_view(ruling: Ruling) -> RulingView {
+  MarkView { status, arrival } = mark_view(ruling.mark)
+  at = time.Timestamp.of(ruling.at.round_down(1s))
+  RulingView { status, arrival, reason: ruling.reason, by: ruling.by, at, lapsed: ruling.is_lapsed }
+}
+
 fn record_view(slot: Slot, entry: Entry) -> RecordView {
   (date, student, period) = slot
-  MarkView { status, arrival } = mark_view(entry.merged)
+  MarkView { status, arrival } = mark_view(entry.reported())
   RecordView {
     student,
     date,
@@ -121,6 +140,7 @@ fn record_view(slot: Slot, entry: Entry) -> RecordView {
     conflict: entry.is_conflict(),
     class_register: entry.class_register.map(mark => mark_view(mark)),
     front_desk: entry.front_desk.map(mark => mark_view(mark)),
+    ruling: entry.ruling.map(ruling => ruling_view(ruling)),
   }
 }
 

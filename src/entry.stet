@@ -1,7 +1,9 @@
-// One line of the merged register: what each system said about a student-period, and their merge.
+// One line of the merged register: what each system said about a student-period, their merge, and
+// any ruling on it.
 import server/store
 import ./clock { Minute }
 import ./mark { conflict, is_merge_of, Mark, merge }
+import ./ruling { Ruling }
 
 // The two systems. Their names are those of the upload form's fields.
 pub type Source = class_register | front_desk
@@ -13,10 +15,20 @@ pub type Entry {
   pub readonly class_register: Mark?,
   pub readonly front_desk: Mark?,
   pub readonly merged: Mark,
+  pub readonly ruling: Ruling? = none,
 }
   where fits(class_register, start)
     and fits(front_desk, start)
     and merged == merge_known(class_register, front_desk, start)
+  // The harms, whatever the order of rulings and uploads: an excused student who's reported absent,
+  // two late records that don't give the earlier arrival, and negative late minutes.
+  claim if @class_register?.status == :excused or @front_desk?.status == :excused {
+    @reported().status is not :absent
+  }
+  claim if @class_register?.status == :late and @front_desk?.status == :late {
+    @reported() == @merged
+  }
+  claim @reported().fits(@start)
 
 pub Entry is store.Row
 
@@ -63,17 +75,50 @@ pub fn Entry.combined_with(self, other: Entry) -> Entry {
 pub fn Entry.updated_by(self, newer: Entry) -> Entry {
   require @start == newer.start
 
-  Entry(@start, newer.class_register else @class_register, newer.front_desk else @front_desk)
+  updated =
+    Entry(@start, newer.class_register else @class_register, newer.front_desk else @front_desk)
+  ruling = @ruling else return updated
+
+  // Dropping a placeholder that an earlier release stored tells the office nothing new.
+  is_news = updated.class_register != @class_register?.without_placeholder(@start)
+    or updated.front_desk != @front_desk?.without_placeholder(@start)
+  is_lapsed = ruling.is_lapsed or (is_news and updated.merged != ruling.mark)
+  Entry { ..updated, ruling: Ruling { ..ruling, is_lapsed } }
+}
+
+// Why the office can't rule that a record is to have some mark.
+pub type Objection = is_excused | both_are_late | is_before_start
+
+pub fn Entry.objection_to(self, mark: Mark) -> Objection? {
+  (register, desk) = (@class_register?.status, @front_desk?.status)
+  if mark.status is :absent and (register == :excused or desk == :excused) { return :is_excused }
+  if register == :late and desk == :late { return :both_are_late }
+  if mark.fits(@start) { none } else { :is_before_start }
+}
+
+pub fn Entry.with_ruling(self, ruling: Ruling) -> Entry {
+  require @objection_to(ruling.mark) is none
+
+  Entry { ..self, ruling }
+}
+
+pub fn Entry.without_ruling(self) -> Entry { Entry { ..self, ruling: none } }
+
+pub fn Entry.has_standing_ruling(self) -> Bool { @ruling is some(ruling) and not ruling.is_lapsed }
+
+// What the lists and the district are given.
+pub fn Entry.reported(self) -> Mark {
+  if @ruling is some(ruling) and not ruling.is_lapsed { ruling.mark } else { @merged }
 }
 
 pub fn Entry.late_minutes(self) -> Int? {
   claim if result is some(minutes) { minutes >= 0 }
   claim if @class_register is some(Mark { status: :late, arrival: some(first) })
       and @front_desk is some(Mark { status: :late, arrival: some(second) }) {
-    @merged.arrival == min(first, second) and result == min(first, second) - @start
+    @reported().arrival == min(first, second) and result == min(first, second) - @start
   }
 
-  @merged.late_minutes(@start)
+  @reported().late_minutes(@start)
 }
 
 pub fn Entry.is_conflict(self) -> Bool {
@@ -82,6 +127,7 @@ pub fn Entry.is_conflict(self) -> Bool {
 
 // Whether the record needs a person. SPEC.md's own rules settle the other conflicts.
 pub fn Entry.is_unsettled(self) -> Bool {
+  if @ruling is some(ruling) { return ruling.is_lapsed }
   match (@class_register?.status, @front_desk?.status) {
     (some(:absent), some(:excused)) | (some(:excused), some(:absent)) => false
     (some(:late), some(:late)) => false

@@ -22,14 +22,17 @@ expect desk(excused).updated_by(teacher(absent)).merged == excused
 expect teacher(excused).updated_by(desk(absent)).merged == excused
 
 // Earlier releases kept an excuse's time, even from before the period's start.
-test "an entry that was saved with an excuse's early time is valid, and an upload mends it" {
-  saved = Entry {
+fn saved_with_placeholder() -> Entry {
+  Entry {
     start: 480,
     class_register: late(500),
     front_desk: Mark { status: :excused, arrival: 0 },
     merged: Mark { status: :present, arrival: 0 },
   }
+}
 
+test "an entry that was saved with an excuse's early time is valid, and an upload mends it" {
+  saved = saved_with_placeholder()
   mended = saved.updated_by(each(teacher(late(500)), desk(Mark { status: :excused, arrival: 0 })))
   expect mended.merged == late(500) and mended.front_desk == excused
 }
@@ -41,4 +44,65 @@ test "a conflict needs a person, unless it's absent against excused or late agai
   entry = teacher(marks[row]).combined_with(desk(marks[column]))
   expect entry.is_unsettled() == (needs_a_person[row][column] == 'x')
   expect not teacher(marks[row]).is_unsettled() and not desk(marks[row]).is_unsettled()
+}
+
+// Rulings
+
+const present = Mark { status: :present }
+
+fn both(register: Mark, front_desk: Mark) -> Entry {
+  teacher(register).combined_with(desk(front_desk))
+}
+
+fn Entry.ruled(self, mark: Mark) -> Entry {
+  @with_ruling(Ruling { mark, reason: "a note", by: "ann", at: Moment.epoch() })
+}
+
+expect each(desk(excused), both(excused, present)).objection_to(absent) == :is_excused
+
+expect both(late(485), Mark { status: :late }).objection_to(each(excused, late(485)))
+  == :both_are_late
+
+expect desk(absent).objection_to(late(479)) == :is_before_start
+expect both(late(490), present).objection_to(each(absent, excused, present, late(480))) is none
+
+test "a ruling is reported in place of the merge, and changes nothing else" {
+  entry = both(late(510), excused)
+  ruled = entry.ruled(late(490))
+  expect ruled.reported() == late(490) and ruled.late_minutes() == 10
+  expect ruled.is_conflict() and not ruled.is_unsettled() and ruled.without_ruling() == entry
+  expect entry.ruled(each(excused, Mark { status: :late })).late_minutes() is none
+}
+
+test "a ruling stands through an upload that repeats or leaves out a row" {
+  ruled = both(absent, present).ruled(absent)
+  expect ruled.updated_by(each(teacher(absent), desk(present), both(absent, present))) == ruled
+}
+
+test "a ruling lapses for good when a system's record changes, even if the merge doesn't" {
+  change = each(teacher(excused), desk(Mark { status: :present, arrival: 475 }))
+  lapsed = both(absent, present).ruled(absent).updated_by(change)
+  for entry in [
+    lapsed,
+    lapsed.updated_by(both(absent, present)),
+    lapsed.updated_by(both(absent, absent)),
+  ] {
+    expect entry.ruling?.is_lapsed == true and entry.reported() == entry.merged
+    expect entry.is_unsettled()
+  }
+}
+
+expect not teacher(absent).ruled(excused).updated_by(desk(absent)).has_standing_ruling()
+
+test "a ruling stands when the systems catch up with it exactly" {
+  ruled = both(late(510), excused).ruled(late(490))
+  expect ruled.updated_by(desk(late(490))).has_standing_ruling()
+  expect not ruled.updated_by(desk(each(late(489), late(491)))).has_standing_ruling()
+}
+
+test "a ruling stands when an upload only drops an excuse's early time" {
+  ruled = saved_with_placeholder().ruled(excused)
+  expect ruled.front_desk == saved_with_placeholder().front_desk
+  mended = ruled.updated_by(each(teacher(late(500)), desk(Mark { status: :excused, arrival: 0 })))
+  expect mended.merged == late(500) and mended.reported() == excused
 }

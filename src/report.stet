@@ -31,7 +31,7 @@ spec fn shows(cells: [Text], slot: Slot, entry: Entry) -> Bool {
   opaque
 
   (date, student, period) = slot
-  Mark { status, arrival } = entry.merged
+  Mark { status, arrival } = entry.reported()
   cells.size == 6
     and cells[0] == student
     and time.parsed_date(cells[1]) == date
@@ -50,9 +50,10 @@ fn cells_of(slot: Slot, entry: Entry) -> List<Text> {
   claim result.size == 6
 
   (date, student, period) = slot
-  arrival = entry.merged.arrival.map(minute => clock.format(minute)) else ""
+  reported = entry.reported()
+  arrival = reported.arrival.map(minute => clock.format(minute)) else ""
   late_minutes = entry.late_minutes().map(minutes => "{minutes}") else ""
-  [student, "{date}", period, entry.merged.status.name, arrival, late_minutes]
+  [student, "{date}", period, reported.status.name, arrival, late_minutes]
 }
 
 // The file's lines, and the student-period on each line after the header.

@@ -201,8 +201,9 @@ fn entries_of(rows: [Row], days: Days) -> Map<Slot, Entry> {
 
     start = start_of(row.slot, days) else panic("a row without a start was refused")
     single = Entry.of(row.source, row.mark, start)
+    spec added = single
     combined = entries.get(row.slot)?.combined_with(single) else single
-    proof row_is_added(entries.get(row.slot), single, combined, rows[..done], row)
+    proof row_is_added(entries.get(row.slot), added, combined, rows[..done], row)
     prove rows[..done + 1] == rows[..done] + [row]
     prove every slot, entry in entries {
       if slot != row.slot { holds_rows(entry, rows[..done + 1], slot) }
