@@ -99,7 +99,7 @@ data RulingView {
 
 RulingView is Json { writes_null = true }
 
-data RecordView {
+pub data RecordView {
   student: Text,
   date: Date,
   period: Text,
@@ -112,7 +112,7 @@ data RecordView {
   ruling: RulingView?,
 }
 
-RecordView is Json { writes_null = true }
+pub RecordView is Json { writes_null = true }
 
 data RecordsView { records: List<RecordView>, next: Text? }
 RecordsView is Json { writes_null = true }
@@ -127,7 +127,7 @@ fn ruling_view(ruling: Ruling) -> RulingView {
   RulingView { status, arrival, reason: ruling.reason, by: ruling.by, at, lapsed: ruling.is_lapsed }
 }
 
-fn record_view(slot: Slot, entry: Entry) -> RecordView {
+pub fn record_view(slot: Slot, entry: Entry) -> RecordView {
   (date, student, period) = slot
   MarkView { status, arrival } = mark_view(entry.reported())
   RecordView {

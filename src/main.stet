@@ -14,6 +14,7 @@ import ./accounts
 import ./attendance
 import ./keys
 import ./report
+import ./rulings
 import ./schedules
 import ./state { admin_role, database }
 
@@ -29,6 +30,7 @@ fn add_routes(edit router: http.Router<Text>) {
   attendance.add_routes(edit router)
   keys.add_routes(edit router)
   report.add_routes(edit router)
+  rulings.add_routes(edit router)
   schedules.add_routes(edit router)
   router.health("/healthz", () => true)
 }

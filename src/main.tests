@@ -2,11 +2,12 @@
 import json
 import multipart
 import tasks
+import time
 import server/access_test { Customer }
 import server/request_search
 import server/scenarios {
-  Reply, TestClient, anonymous, as_user, fill_in_path, kill, move_clock, power_loss, served_routes,
-  start,
+  Reply, TestClient, anonymous, as_user, checkpoint, fill_in_path, kill, move_clock, power_loss,
+  served_routes, start, wait,
 }
 import server/two_worlds
 import ./model { Day, Line, lines_for, Model, Start }
@@ -601,6 +602,174 @@ test "a key needs the admin's password, and outlasts a change of it" {
   })
 }
 
+// Rulings
+
+// The days here are 2027-01-07, and `periods` are parted by spaces.
+fn about(student: Str, periods: Str) -> json.Writer {
+  json.object()
+    .put("student", student)
+    .put("date", "2027-01-07")
+    .put("periods", periods.words().map(name => "{name}"))
+}
+
+// `said` is a status, or a status and an arrival, as in "late 08:10".
+fn rule(
+  client: TestClient,
+  student: Str,
+  periods: Str,
+  said: Str,
+  reason: Str = "A note",
+) -> Reply {
+  (status, arrival) = said.cut(' ')
+  body = about(student, periods).put("status", status).put("reason", reason)
+  client.post(
+    "/rulings",
+    if arrival is some(time) { body.put("arrival", time).finish() } else { body.finish() },
+  )
+}
+
+// Each row is for period 1, but for s4's second.
+fn upload_disputes(client: TestClient) -> Reply {
+  teachers =
+    first_period(["s1,absent,", "s2,absent,", "s3,late,08:20", "s4,absent,", "s5,late,08:30"])
+  desk = first_period(["s1,present,07:55", "s2,excused,", "s3,late,08:12", "s5,excused,"])
+  upload(client, teachers + "s4,2027-01-07,2,absent,", desk)
+}
+
+data Office { admin: TestClient, ann: TestClient, ann_id: Text, script: TestClient }
+
+fn office_with_disputes() -> Office {
+  admin = open_school()
+  ann_id = hire(admin, "ann")
+  (script, _) = new_script(admin, "nightly")
+  expect upload_disputes(script).status() == 200
+  Office { admin, ann: log_in("ann"), ann_id, script }
+}
+
+const skipped = "Signed in, then skipped class"
+
+fn settled_office() -> Office {
+  office = office_with_disputes()
+  expect rule(office.ann, "s1", "1", "absent", skipped).status() == 200
+  expect rule(office.ann, "s4", "2 1 2", "excused", "At the dentist").status() == 200
+  expect rule(office.ann, "s5", "1", "late 08:10", "The bus broke down").status() == 200
+  office
+}
+
+const settled_rows = """
+  s1,2027-01-07,1,absent,,
+  s2,2027-01-07,1,excused,,
+  s3,2027-01-07,1,late,08:12,12
+  s4,2027-01-07,1,excused,,
+  s4,2027-01-07,2,excused,,
+  s5,2027-01-07,1,late,08:10,10
+
+  """
+
+test "before any ruling, the conflicts that need a person are unsettled" {
+  with_server(() => {
+    ann = office_with_disputes().ann
+    expect records_in(ann.get("/unsettled")) == ["s1 1 present null", "s5 1 late 30"]
+    listed = ann.get("/register?student=s4")
+    expect records_in(listed) == ["s4 1 absent null", "s4 2 absent null"]
+    expect listed.json_at("records.0.ruling") == "null"
+      and listed.json_at("records.1.ruling") == "null"
+    expect records_in(ann.get("/register?student=S4")).is_empty()
+    expect records_in(ann.get("/conflicts?student=s2")) == ["s2 1 excused null"]
+  })
+}
+
+test "a ruling's reply has its records, with who ruled, when and why" {
+  with_server(() => {
+    ann = office_with_disputes().ann
+    wait(1h + 250ms)
+    now = time.format_ms(Moment.from_ms(checkpoint().at))[..19]
+    reply = rule(ann, "s1", "1", "absent", skipped)
+    expect reply.json_at("records") == ann.get("/register?student=s1").json_at("records")
+    expect csv_lines_in(reply) == ["s1,2027-01-07,1,absent,,"]
+    expect reply.json_at("records.0.conflict") == "true"
+    expect reply.json_at("records.0.front_desk") == `{"status":"present","arrival":"07:55"}`
+    expect reply.json_at("records.0.ruling")
+      == `{"status":"absent","arrival":null,"reason":"Signed in, then skipped class","by":"ann",`
+        + `"at":"`
+        + now
+        + `Z","lapsed":false}`
+
+    expect records_in(rule(ann, " s4\u{a0}", "2 1 2\u{200b}", "excused"))
+      == ["s4 1 excused null", "s4 2 excused null"]
+  })
+}
+
+test "the district gets a ruling until another replaces it" {
+  with_server(() => {
+    Office { admin, ann, script, .. } = settled_office()
+    expect merged_rows(script) == settled_rows
+    expect records_in(ann.get("/unsettled")).is_empty()
+    expect records_in(ann.get("/conflicts"))
+      == ["s1 1 absent null", "s2 1 excused null", "s3 1 late 12", "s5 1 late 10"]
+
+    expect rule(admin, "s5", "1", "late").text_at("records.0.ruling.by") == "admin"
+    expect merged_rows(script) == settled_rows.replace("late,08:10,10", "late,,")
+  })
+}
+
+test "a refused ruling changes nothing" {
+  with_server(() => {
+    Office { ann, script, .. } = settled_office()
+    expect upload(ann, "s6,2027-01-07,1,absent,\ns6,2027-01-07,2,excused,", "").status() == 200
+    before = (merged_rows(script), ann.get("/register").body)
+    for (student, periods, said, why) in [
+      ("s2", "1", "absent", "period 1, a system excuses"),
+      ("s3", "1", "excused", "period 1, both systems say late"),
+      ("s5", "1", "late 07:59", "period 1, the arrival is before"),
+      ("s4", "1 2", "late 08:30", "period 2, the arrival is before"),
+      ("s6", "1 2", "absent", "period 2, a system excuses"),
+    ] {
+      expect is_blocked_by(rule(ann, student, periods, said), why)
+    }
+
+    // A missing record comes before an objection, and a bad field before both.
+    for student in ["s1", "s3", "S4"] {
+      expect rule(ann, student, "1 2", "present").status() == 404
+    }
+
+    for reason in ["", "   ", "x".repeat(201)] {
+      expect rule(ann, "s3", "1 2", "present", reason).status() == 400
+    }
+
+    for said in ["present 08:10", "absent 08:10", "excused 08:10", "late 24:00", "late ", "sick"] {
+      expect rule(ann, "s3", "1 2", said).status() == 400
+    }
+
+    for periods in ["", "1 \u{a0}", "1 {"p".repeat(33)}", "1 ".repeat(101)] {
+      expect rule(ann, "s3", periods, "present").status() == 400
+    }
+
+    for student in [" ", "s".repeat(101)] {
+      expect rule(ann, student, "1", "present").status() == 400
+    }
+
+    expect rule(script, "s1", "1", "present").status() == 401
+    expect script.get("/unsettled").status() == 401
+    expect (merged_rows(script), ann.get("/register").body) == before
+  })
+}
+
+test "a ruling outlasts the member who made it, but not its day" {
+  with_server(() => {
+    Office { admin, ann_id, .. } = settled_office()
+    before = admin.get("/register")
+    expect admin.delete("/staff/{ann_id}").status() == 204
+    expect admin.get("/register").body == before.body
+    expect before.text_at("records.3.ruling.by") == "ann"
+
+    expect admin.delete("/register/2027-01-07").status() == 204
+    expect upload_disputes(admin).status() == 200
+    expect admin.get("/register").body.count(`"ruling":null`) == 6
+    expect merged_rows(admin).contains("s4,2027-01-07,1,absent,,\ns4,2027-01-07,2,absent,,\n")
+  })
+}
+
 // Replacing an admin
 
 fn restart_with_admin(name: Str) {
@@ -865,6 +1034,7 @@ fn set_up_customer(name: Str) -> Customer {
     == 200
   expect upload(clerk, "{name},2027-01-07,2,absent,", "{name},2027-01-07,2,present,").status()
     == 200
+  expect rule(clerk, name, "1", "present", "A note about {name}").status() == 200
 
   // The records fall under this schedule, which leaves the first one free to be deleted.
   expect set_schedule(admin, "2027-01-07", usual_periods).status() == 200
