@@ -120,7 +120,7 @@ test "two exports are merged, whichever is which" {
   (first, second) = each((teachers_rows, desks_rows), (desks_rows, teachers_rows))
   with_server(() => {
     admin = open_school()
-    expect upload(admin, first, second).body == `{"records":5,"conflicts":2}`
+    expect upload(admin, first, second).body == `{"records":5,"conflicts":2,"lapsed":0}`
     expect records_in(admin.get("/register")) == [
       "s1 1 excused null",
       "s2 1 late 12",
@@ -385,7 +385,7 @@ test "an excuse's time before the period's start isn't an arrival, whichever fil
   (first, second) = each((teachers, desk), (desk, teachers))
   with_server(() => {
     admin = open_school()
-    expect upload(admin, first, second).body == `{"records":3,"conflicts":3}`
+    expect upload(admin, first, second).body == `{"records":3,"conflicts":3,"lapsed":0}`
     expect merged_rows(admin) == first_period(["s1,late,08:20,20", "s2,excused,,", "s3,late,,"])
   })
 }
@@ -413,7 +413,7 @@ test "two ids that differ after two spaces in a row are two students" {
   with_server(() => {
     admin = open_school()
     reply = upload(admin, first_period(["Ann  Lee,absent,"]), first_period(["Ann  Ray,excused,"]))
-    expect reply.body == `{"records":2,"conflicts":0}`
+    expect reply.body == `{"records":2,"conflicts":0,"lapsed":0}`
     expect merged_rows(admin) == first_period(["Ann  Lee,absent,,", "Ann  Ray,excused,,"])
   })
 }
@@ -642,7 +642,7 @@ fn office_with_disputes() -> Office {
   admin = open_school()
   ann_id = hire(admin, "ann")
   (script, _) = new_script(admin, "nightly")
-  expect upload_disputes(script).status() == 200
+  expect upload_disputes(script).body == `{"records":6,"conflicts":4,"lapsed":0}`
   Office { admin, ann: log_in("ann"), ann_id, script }
 }
 
@@ -752,6 +752,61 @@ test "a refused ruling changes nothing" {
     expect rule(script, "s1", "1", "present").status() == 401
     expect script.get("/unsettled").status() == 401
     expect (merged_rows(script), ann.get("/register").body) == before
+  })
+}
+
+test "rulings stand through uploads that repeat or leave out their rows, and a power cut" {
+  with_server(() => {
+    Office { ann, script, .. } = settled_office()
+    before = ann.get("/register").body
+    expect upload_disputes(script).int_at("lapsed") == 0
+    expect upload(script, first_period(["s1,absent,"]), "").int_at("lapsed") == 0
+    power_loss()
+    start([])
+    expect merged_rows(script) == settled_rows and ann.get("/register").body == before
+  })
+}
+
+// The class register catches up with one of s4's rulings, and the front desk has news of two
+// others.
+fn upload_news(client: TestClient) -> Reply {
+  upload(client, "s4,2027-01-07,1,excused,", "s1,2027-01-07,1,excused,\ns4,2027-01-07,2,absent,")
+}
+
+test "a ruling lapses when a system has news, and is unsettled until it's made again" {
+  with_server(() => {
+    Office { ann, script, .. } = settled_office()
+    expect upload_news(script).body == `{"records":3,"conflicts":1,"lapsed":2}`
+    lapsed_rows =
+      settled_rows.replace("1,absent,,", "1,excused,,").replace("2,excused,,", "2,absent,,")
+    expect merged_rows(script) == lapsed_rows
+    expect ann.get("/register?student=s4").json_at("records.0.ruling.lapsed") == "false"
+    unsettled = ann.get("/unsettled")
+    expect records_in(unsettled) == ["s1 1 excused null", "s4 2 absent null"]
+    for at, reason in [skipped, "At the dentist"] {
+      expect unsettled.text_at("records.{at}.ruling.reason") == reason
+      expect unsettled.json_at("records.{at}.ruling.lapsed") == "true"
+    }
+
+    expect upload(script, "", "s1,2027-01-07,1,present,07:55").int_at("lapsed") == 0
+    expect ann.get("/register?student=s1").json_at("records.0.ruling.lapsed") == "true"
+    expect merged_rows(script).starts_with("s1,2027-01-07,1,present,07:55,\n")
+    expect rule(ann, "s4", "2", "excused").status() == 200
+    expect records_in(ann.get("/unsettled")) == ["s1 1 present null"]
+  })
+}
+
+test "a ruling that races with an excuse is refused or lapses, and the student is excused" {
+  with_server(() => {
+    Office { ann, script, .. } = office_with_disputes()
+    replies = simulate(only: [], () => tasks.map_index(2, i => {
+      if i == 0 { rule(ann, "s1", "1", "absent") } else { upload_news(script) }
+    }))
+
+    unsettled = ann.get("/unsettled?student=s1").int_at("records.size")
+    expect (replies[0].status(), replies[1].int_at("lapsed"), unsettled) is (200, 1, 1)
+      | (409, 0, 0)
+    expect merged_rows(script).starts_with("s1,2027-01-07,1,excused,,\n")
   })
 }
 

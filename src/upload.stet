@@ -11,8 +11,9 @@ import ./state { Schedule, Slot, State }
 
 pub data Refused { problems: List<Problem> }
 
-// How many student-periods an upload had, and how many of those are now in conflict.
-pub data Summary is Json { records: Int, conflicts: Int }
+// How many student-periods an upload had, how many of those are now in conflict, and how many
+// rulings it made lapse.
+pub data Summary is Json { records: Int, conflicts: Int, lapsed: Int }
 
 // The schedule of each day in an upload that has one.
 type Days = Map<Date, Schedule>
@@ -240,7 +241,7 @@ fn save(edit state: State, entries: Map<Slot, Entry>) -> Summary {
     entries.has(slot) or identical(state.register.row(slot), (old state).register.row(slot))
   }
 
-  var conflicts = 0
+  var conflicts = 0, lapsed = 0
   for slot, uploaded in entries {
     invariant every done, given in entries {
       _rest.has(done)
@@ -253,14 +254,16 @@ fn save(edit state: State, entries: Map<Slot, Entry>) -> Summary {
       }
     }
 
-    if save_entry(edit state, slot, uploaded).is_conflict() { conflicts += 1 }
+    (before, after) = save_entry(edit state, slot, uploaded)
+    if after.is_conflict() { conflicts += 1 }
+    if before?.has_standing_ruling() == true and not after.has_standing_ruling() { lapsed += 1 }
   }
 
-  Summary { records: entries.size, conflicts }
+  Summary { records: entries.size, conflicts, lapsed }
 }
 
-// Returns the entry as it now stands.
-fn save_entry(edit state: State, slot: Slot, uploaded: Entry) -> Entry {
+// Returns the entry as it was, and as it now stands.
+fn save_entry(edit state: State, slot: Slot, uploaded: Entry) -> (Entry?, Entry) {
   claim identical(state.schedules, (old state).schedules)
   claim is_update_of(state.register.row(slot), (old state).register.row(slot), uploaded)
   claim every other: Slot {
@@ -270,5 +273,5 @@ fn save_entry(edit state: State, slot: Slot, uploaded: Entry) -> Entry {
   stored = state.register.get(slot)
   entry = stored?.updated_by(uploaded) else uploaded
   if stored != entry { state.register.put(slot, entry) }
-  entry
+  (stored, entry)
 }

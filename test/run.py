@@ -77,9 +77,9 @@ try:
     # which changes every record and puts it in conflict.
     first, second = range(MAX_ROWS), range(MAX_ROWS, 2 * MAX_ROWS)
     summary = ok(upload(key, late_rows(first, "08:20"), late_rows(second, "08:20")))
-    assert summary == {"records": 2 * MAX_ROWS, "conflicts": 0}, summary
+    assert summary == {"records": 2 * MAX_ROWS, "conflicts": 0, "lapsed": 0}, summary
     summary = ok(upload(key, late_rows(second, "08:07"), late_rows(first, "08:07")))
-    assert summary == {"records": 2 * MAX_ROWS, "conflicts": 2 * MAX_ROWS}, summary
+    assert summary == {"records": 2 * MAX_ROWS, "conflicts": 2 * MAX_ROWS, "lapsed": 0}, summary
     assert upload(key, late_rows(range(MAX_ROWS + 1), "08:01"), [])[0] == 422
 
     server.kill()
