@@ -628,6 +628,10 @@ fn rule(
   )
 }
 
+fn withdraw(client: TestClient, student: Str, periods: Str) -> Reply {
+  client.post("/rulings/withdraw", about(student, periods).finish())
+}
+
 // Each row is for period 1, but for s4's second.
 fn upload_disputes(client: TestClient) -> Reply {
   teachers =
@@ -750,6 +754,7 @@ test "a refused ruling changes nothing" {
     }
 
     expect rule(script, "s1", "1", "present").status() == 401
+    expect withdraw(script, "s1", "1").status() == 401
     expect script.get("/unsettled").status() == 401
     expect (merged_rows(script), ann.get("/register").body) == before
   })
@@ -793,6 +798,49 @@ test "a ruling lapses when a system has news, and is unsettled until it's made a
     expect merged_rows(script).starts_with("s1,2027-01-07,1,present,07:55,\n")
     expect rule(ann, "s4", "2", "excused").status() == 200
     expect records_in(ann.get("/unsettled")) == ["s1 1 present null"]
+  })
+}
+
+test "rulings are withdrawn all or none, whether they stand or have lapsed" {
+  with_server(() => {
+    Office { ann, script, .. } = settled_office()
+    expect upload_news(script).status() == 200
+    expect upload(script, "", "s1,2027-01-07,1,present,07:55").status() == 200
+    expect rule(ann, "s4", "2", "excused").status() == 200
+    expect withdraw(ann, "s5", "1 2").status() == 404
+    expect withdraw(ann, "s5", "").status() == 400
+    expect merged_rows(script).ends_with("s5,2027-01-07,1,late,08:10,10\n")
+    expect withdraw(ann, " s5", "1 1").status() == 204
+    expect merged_rows(script).ends_with("s5,2027-01-07,1,late,08:30,30\n")
+    for status in [204, 404] { expect withdraw(ann, "s1", "1").status() == status }
+    unsettled = ann.get("/unsettled")
+    expect records_in(unsettled) == ["s1 1 present null", "s5 1 late 30"]
+    expect unsettled.body.count(`"ruling":null`) == 2
+
+    // Both of s4's periods have a record, but only the first still has a ruling.
+    expect withdraw(ann, "s4", "2").status() == 204
+    expect withdraw(ann, "s4", "1 2").status() == 404
+    expect ann.get("/register?student=s4").text_at("records.0.ruling.status") == "excused"
+  })
+}
+
+test "whatever fails, a ruling or a withdrawal is saved whole or not at all, and is never lost" {
+  is_withdrawal = each(false, true)
+  with_server(() => {
+    admin = open_school()
+    expect upload_disputes(admin).status() == 200
+    expect rule(admin, "s4", "1 2", "excused").status() == 200
+    reply = simulate(() => {
+      if is_withdrawal { withdraw(admin, "s4", "1 2") } else { rule(admin, "s4", "1 2", "present") }
+    })
+
+    power_loss()
+    start([])
+    saved = records_in(admin.get("/register?student=s4"))
+    status = if is_withdrawal { "absent" } else { "present" }
+    is_whole = saved == ["s4 1 {status} null", "s4 2 {status} null"]
+    is_untouched = saved == ["s4 1 excused null", "s4 2 excused null"]
+    expect is_whole or (is_untouched and reply.end is not :status(200 | 204))
   })
 }
 
@@ -1089,6 +1137,8 @@ fn set_up_customer(name: Str) -> Customer {
     == 200
   expect upload(clerk, "{name},2027-01-07,2,absent,", "{name},2027-01-07,2,present,").status()
     == 200
+  expect rule(clerk, name, "1 2", "late 09:10", "A note about {name}").status() == 200
+  expect withdraw(clerk, name, "1 2").status() == 204
   expect rule(clerk, name, "1", "present", "A note about {name}").status() == 200
 
   // The records fall under this schedule, which leaves the first one free to be deleted.

@@ -13,7 +13,10 @@ import ./settle
 import ./spaces
 import ./state { database, PeriodName, Slot, StudentId }
 
-pub fn add_routes(edit router: http.Router<Text>) { router.write("POST /rulings", make) }
+pub fn add_routes(edit router: http.Router<Text>) {
+  router.write("POST /rulings", make)
+  router.write("POST /rulings/withdraw", withdraw)
+}
 
 type Periods = List<Text> where 1 <= it.size <= 100
 
@@ -80,5 +83,15 @@ fn make(caller: SignedIn<Text>, request: Request, new: NewRuling) -> Response {
     }
 
     http.json_of(200, Ruled { records: records.map(((slot, entry)) => record_view(slot, entry)) })
+  })
+}
+
+data Withdrawal is Json { student: Text, date: Date, periods: Periods }
+
+fn withdraw(caller: SignedIn<Text>, request: Request, withdrawal: Withdrawal) -> Response {
+  slots = slots_named(withdrawal.student, withdrawal.date, withdrawal.periods)
+  database.write(request, caller, (state, _) => {
+    settle.withdraw(edit state, slots)
+    http.empty(204)
   })
 }

@@ -1,4 +1,4 @@
-// Puts the office's rulings on the stored records.
+// Puts the office's rulings on the stored records, and takes them off.
 import error
 import ./entry { Entry, Objection }
 import ./ruling { Ruling }
@@ -18,6 +18,15 @@ pub fn rule(edit state: State, slots: [Slot], ruling: Ruling) -> List<(Slot, Ent
   ruled = records.map(((slot, entry)) => (slot, entry.with_ruling(ruling)))
   for (slot, entry) in ruled { state.register.put(slot, entry) }
   ruled
+}
+
+pub fn withdraw(edit state: State, slots: [Slot]) {
+  records = slots.map(slot => (slot, stored(state, slot)))
+  if records.any(((_, entry)) => entry.ruling is none) {
+    fail error.not_found("one of those periods has no ruling")
+  }
+
+  for (slot, entry) in records { state.register.put(slot, entry.without_ruling()) }
 }
 
 fn stored(state: State, slot: Slot) -> Entry {
