@@ -7,7 +7,7 @@ import server/access_test { Customer }
 import server/request_search
 import server/scenarios {
   Reply, TestClient, anonymous, as_user, checkpoint, fill_in_path, kill, move_clock, power_loss,
-  served_routes, start, wait,
+  served_routes, set_disk_fault, start, wait,
 }
 import server/two_worlds
 import ./model { Day, Line, lines_for, Model, Start }
@@ -858,6 +858,38 @@ test "a ruling that races with an excuse is refused or lapses, and the student i
   })
 }
 
+test "a reason is never logged, whatever becomes of its ruling" {
+  with_server(() => {
+    Office { admin, ann, script, .. } = office_with_disputes()
+    since = checkpoint()
+    expect rule(ann, "s1", "1", "absent", skipped).status() == 200
+    expect rule(ann, "s1", "1", "absent", skipped.repeat(7)).status() == 400
+    expect rule(ann, "s1", "1", "sick", skipped).status() == 400
+    expect rule(script, "s1", "1", "absent", skipped).status() == 401
+    expect rule(ann, "s9", "1", "absent", skipped).status() == 404
+    expect rule(ann, "s2", "1", "absent", skipped).status() == 409
+    set_disk_fault(:full)
+    expect rule(ann, "s4", "1", "excused", skipped).status() == 507
+    set_disk_fault(:ok)
+    start([])
+    expect upload_news(script).int_at("lapsed") == 1
+    expect admin.delete("/register/2027-01-07").status() == 204
+    expect since.was_logged("/rulings") and since.places_reached(skipped).is_empty()
+  })
+}
+
+test "a member who races with their removal rules under their name, or not at all" {
+  with_server(() => {
+    Office { admin, ann, ann_id, .. } = office_with_disputes()
+    replies = simulate(only: [], () => tasks.map_index(2, i => {
+      if i == 0 { admin.delete("/staff/{ann_id}") } else { rule(ann, "s1", "1", "absent") }
+    }))
+
+    by_ann = admin.get("/register").body.count(`"by":"ann"`)
+    expect (replies[0].status(), replies[1].status(), by_ann) is (204, 200, 1) | (204, 401, 0)
+  })
+}
+
 test "a ruling outlasts the member who made it, but not its day" {
   with_server(() => {
     Office { admin, ann_id, .. } = settled_office()
@@ -1139,7 +1171,12 @@ fn set_up_customer(name: Str) -> Customer {
     == 200
   expect rule(clerk, name, "1 2", "late 09:10", "A note about {name}").status() == 200
   expect withdraw(clerk, name, "1 2").status() == 204
-  expect rule(clerk, name, "1", "present", "A note about {name}").status() == 200
+  for said in ["excused", "present"] {
+    expect rule(clerk, name, "1", said, "A note about {name}").status() == 200
+  }
+
+  expect rule(clerk, name, "2", "absent", "A note about {name}").status() == 200
+  expect withdraw(clerk, name, "2").status() == 204
 
   // The records fall under this schedule, which leaves the first one free to be deleted.
   expect set_schedule(admin, "2027-01-07", usual_periods).status() == 200
@@ -1176,11 +1213,31 @@ test "an outsider can't tell what was uploaded, or whether anything was" {
     (former_script, key_id) = new_script(admin, "nightly")
     expect admin.delete("/staff/{id}").status() == 204
     expect admin.delete("/keys/{key_id}").status() == 204
+    outsiders = [anonymous(), former_clerk, former_script]
     _ = worlds.secretly(
       owner: admin,
-      outsiders: [anonymous(), former_clerk, former_script],
+      outsiders: outsiders,
       () => upload(admin, teachers_rows, desks_rows),
     )
+    for outsider in outsiders { expect rule(outsider, "s1", "1", "absent").status() == 401 }
+  })
+}
+
+test "a script with a live key can't tell what a ruling's reason is" {
+  two_worlds.run(with_server, worlds => {
+    Office { ann, script, .. } = office_with_disputes()
+    _ = worlds.secretly_either(
+      owner: ann,
+      outsiders: [script, anonymous()],
+      () => rule(ann, "s1", "1", "absent", skipped),
+      () => rule(ann, "s1", "1", "absent", "Sent home"),
+    )
+    for outsider in [script, anonymous()] {
+      expect rule(outsider, "s1", "1", "absent").status() == 401
+      expect outsider.delete("/schedules/2027-01-01").status() == 401
+    }
+
+    expect upload_news(script).int_at("lapsed") == 1
   })
 }
 
