@@ -10,7 +10,7 @@ import server/scenarios {
   served_routes, set_disk_fault, start, wait,
 }
 import server/two_worlds
-import ./model { Day, Line, lines_for, Model, Start }
+import ./model { Day, Line, lines_for, Model, Pupil, Said, Start, time_cell }
 
 with scenarios
 
@@ -604,11 +604,11 @@ test "a key needs the admin's password, and outlasts a change of it" {
 
 // Rulings
 
-// The days here are 2027-01-07, and `periods` are parted by spaces.
-fn about(student: Str, periods: Str) -> json.Writer {
+// The day is in January 2027, and `periods` are parted by spaces.
+fn about(student: Str, periods: Str, day: Int) -> json.Writer {
   json.object()
     .put("student", student)
-    .put("date", "2027-01-07")
+    .put("date", "2027-01-0{day}")
     .put("periods", periods.words().map(name => "{name}"))
 }
 
@@ -619,17 +619,18 @@ fn rule(
   periods: Str,
   said: Str,
   reason: Str = "A note",
+  day: Int = 7,
 ) -> Reply {
   (status, arrival) = said.cut(' ')
-  body = about(student, periods).put("status", status).put("reason", reason)
+  body = about(student, periods, day).put("status", status).put("reason", reason)
   client.post(
     "/rulings",
     if arrival is some(time) { body.put("arrival", time).finish() } else { body.finish() },
   )
 }
 
-fn withdraw(client: TestClient, student: Str, periods: Str) -> Reply {
-  client.post("/rulings/withdraw", about(student, periods).finish())
+fn withdraw(client: TestClient, student: Str, periods: Str, day: Int = 7) -> Reply {
+  client.post("/rulings/withdraw", about(student, periods, day).finish())
 }
 
 // Each row is for period 1, but for s4's second.
@@ -1082,7 +1083,7 @@ test "a day that was merged under the wrong schedule can be deleted and done aga
 }
 
 // The whole server against a plain model. This covers what lies between the proved parts: the
-// form, the routes, the index of conflicts and the disk.
+// form, the routes, the indexes and the disk.
 
 type Lines = List<Line> where it.size <= 6
 
@@ -1091,9 +1092,11 @@ type Action =
   | set_schedule(Day, Start)
   | delete_schedule(Day)
   | delete_day(Day)
+  | rule(Line)
+  | withdraw(Day, Pupil)
   | cut_power
 
-type Actions = List<Action> where it.size <= 10
+type Actions = List<Action> where it.size <= 14
 
 // A page of records, as the merged file would have them.
 fn csv_lines_in(page: Reply) -> List<Text> {
@@ -1109,6 +1112,7 @@ fn act(admin: TestClient, edit model: Model, action: Action) {
     :upload(teachers, desk) => {
       reply =
         upload(admin, teachers.map(it => it.text()).join(""), desk.map(it => it.text()).join(""))
+      lapsed_before = model.lapsed.size
       status = model.upload(teachers, desk)
       expect reply.status() == status
       if status != 200 { return }
@@ -1116,6 +1120,7 @@ fn act(admin: TestClient, edit model: Model, action: Action) {
         model.records().filter(it => not lines_for(teachers + desk, it.day, it.pupil).is_empty())
       expect reply.int_at("records") == sent.size
       expect reply.int_at("conflicts") == sent.count(it => it.is_conflict)
+      expect reply.int_at("lapsed") == model.lapsed.size - lapsed_before
     }
     :set_schedule(day, start) => {
       reply =
@@ -1131,6 +1136,15 @@ fn act(admin: TestClient, edit model: Model, action: Action) {
       status = model.delete_day(day)
       expect admin.delete("/register/2027-01-0{day}").status() == status
     }
+    :rule(line) => {
+      said = "{line.said.status()} {time_cell(line.said.arrival())}"
+      status = model.rule(line)
+      expect rule(admin, line.pupil.name, "1", said.trim(), day: line.day).status() == status
+    }
+    :withdraw(day, pupil) => {
+      status = model.withdraw(day, pupil)
+      expect withdraw(admin, pupil.name, "1", day).status() == status
+    }
     :cut_power => {
       power_loss()
       start([])
@@ -1138,7 +1152,7 @@ fn act(admin: TestClient, edit model: Model, action: Action) {
   }
 }
 
-test "the server agrees with a plain model" (actions: Actions) {
+fn compare_with_model(actions: [Action]) {
   with_server(() => {
     admin = log_in("admin")
     var model = Model { starts: Map() }
@@ -1148,11 +1162,36 @@ test "the server agrees with a plain model" (actions: Actions) {
       records = model.records()
       lines = records.map(it => it.csv_line)
       expect admin.get("/register.csv").body.lines()[1..].join("\n") == lines.join("\n")
-      expect csv_lines_in(admin.get("/register")) == lines
-      expect csv_lines_in(admin.get("/conflicts"))
-        == records.filter(it => it.is_conflict).map(it => it.csv_line)
+      for (path, listed) in [
+        ("/register", records),
+        ("/conflicts", records.filter(it => it.is_conflict)),
+        ("/unsettled", records.filter(it => it.is_unsettled)),
+      ] {
+        expect csv_lines_in(admin.get(path)) == listed.map(it => it.csv_line)
+        expect csv_lines_in(admin.get("{path}?student=bo"))
+          == listed.filter(it => it.pupil is :bo).map(it => it.csv_line)
+      }
     }
   })
+}
+
+test "the server agrees with a plain model" (actions: Actions) { compare_with_model(actions) }
+
+// Above, a ruling seldom meets a later upload of its own record. Here there's only one record.
+type Step = upload(Said?, Said?) | rule(Said) | withdraw
+type Steps = List<Step> where it.size <= 20
+
+fn line_of(said: Said) -> Line { Line { pupil: :bo, day: 1, said } }
+
+test "one record's rulings and uploads agree with the model, in any order" (steps: Steps) {
+  compare_with_model(steps.map(step => match step {
+    :upload(teacher, desk) => Action.upload(
+      if teacher is some(said) { [line_of(said)] } else { [] },
+      if desk is some(said) { [line_of(said)] } else { [] },
+    )
+    :rule(said) => Action.rule(line_of(said))
+    :withdraw => Action.withdraw(1, :bo)
+  }))
 }
 
 // Every route

@@ -8,28 +8,35 @@ pub type Said = absent | excused | excused_at_1 | present | early | late | late_
 pub data Line { pupil: Pupil, day: Day, said: Said }
 pub type Start = Int where 0 <= it <= 3  // in minutes after 08:00, as an arrival is
 
-table Said.status(self) -> Str {
+pub table Said.status(self) -> Str {
   :absent                   => "absent"
   :excused or :excused_at_1 => "excused"
   :present or :early        => "present"
   else                      => "late"
 }
 
-table Said.arrival(self) -> Int? {
+pub table Said.arrival(self) -> Int? {
   :early or :excused_at_1 => 1
   :late_at_2              => 2
   :late_at_5              => 5
   else                    => none
 }
 
-fn time_cell(arrival: Int?) -> Text { arrival.map(minute => "08:0{minute}") else "" }
+pub fn time_cell(arrival: Int?) -> Text { arrival.map(minute => "08:0{minute}") else "" }
 
 pub fn Line.text(self) -> Text {
   "{@pupil.name},2027-01-0{@day},1,{@said.status()},{time_cell(@said.arrival())}\n"
 }
 
-// It keeps each system's lines as they were sent, and merges them only when it's asked.
-pub data Model { starts: Map<Day, Start>, teachers: List<Line> = [], desk: List<Line> = [] }
+// It keeps each system's lines as they were sent, and merges them only when it's asked. A ruling is
+// a line too.
+pub data Model {
+  starts: Map<Day, Start>,
+  teachers: List<Line> = [],
+  desk: List<Line> = [],
+  standing: List<Line> = [],
+  lapsed: List<Line> = [],
+}
 
 pub fn lines_for(lines: [Line], day: Day, pupil: Pupil) -> List<Line> {
   lines.filter(line => line.day == day and line.pupil == pupil)
@@ -45,10 +52,40 @@ pub fn Model.upload(edit self, teachers: [Line], desk: [Line]) -> Int {
     if line.said is :late_at_2 and start > 2 { return 422 }
   }
 
+  before = copy self
   @teachers =
     @teachers.filter(line => lines_for(teachers, line.day, line.pupil).is_empty()) + teachers
   @desk = @desk.filter(line => lines_for(desk, line.day, line.pupil).is_empty()) + desk
+  for ruling in before.standing {
+    (day, pupil) = (ruling.day, ruling.pupil)
+    is_caught_up = @shown(@teachers + @desk, day, pupil) == ruling.said.shown()
+    if @systems(day, pupil) != before.systems(day, pupil) and not is_caught_up {
+      @standing.retain(line => line != ruling)
+      @lapsed.push(ruling)
+    }
+  }
+
   200
+}
+
+pub fn Model.rule(edit self, ruling: Line) -> Int {
+  Line { pupil, day, said } = ruling
+  if said is :early | :excused_at_1 { return 400 }
+  statuses = @statuses(day, pupil)
+  if statuses.is_empty() { return 404 }
+  if said is :absent and statuses.has("excused") { return 409 }
+  if statuses == ["late", "late"] { return 409 }
+  if said is :late_at_2 and @start_on(day) == 3 { return 409 }
+  _ = @withdraw(day, pupil)
+  @standing.push(ruling)
+  200
+}
+
+pub fn Model.withdraw(edit self, day: Day, pupil: Pupil) -> Int {
+  if lines_for(@standing + @lapsed, day, pupil).is_empty() { return 404 }
+  @standing.retain(line => line.day != day or line.pupil != pupil)
+  @lapsed.retain(line => line.day != day or line.pupil != pupil)
+  204
 }
 
 pub fn Model.change_schedule(edit self, from: Day, start: Start?) -> Int {
@@ -71,6 +108,7 @@ pub fn Model.delete_day(edit self, day: Day) -> Int {
   had_records = (@teachers + @desk).any(line => line.day == day)
   @teachers.retain(line => line.day != day)
   @desk.retain(line => line.day != day)
+  for pupil in Pupil.all { _ = @withdraw(day, pupil) }
   if had_records { 204 } else { 404 }
 }
 
@@ -84,7 +122,22 @@ fn plain_merge(lines: [Line], start: Int) -> (Text, Int?)? {
   ("{status}", arrival)
 }
 
-pub data Expected { day: Day, pupil: Pupil, csv_line: Text, is_conflict: Bool }
+fn Said.shown(self) -> (Text, Int?) { ("{@status()}", @arrival()) }
+
+fn Model.shown(self, lines: [Line], day: Day, pupil: Pupil) -> (Text, Int?)? {
+  plain_merge(lines_for(lines, day, pupil), try @start_on(day))
+}
+
+// What the lists show for each system.
+fn Model.systems(self, day: Day, pupil: Pupil) -> List<(Text, Int?)?> {
+  [@shown(@teachers, day, pupil), @shown(@desk, day, pupil)]
+}
+
+fn Model.statuses(self, day: Day, pupil: Pupil) -> List<Text> {
+  @systems(day, pupil).filter_map(shown => (try shown).0).sorted()
+}
+
+pub data Expected { day: Day, pupil: Pupil, csv_line: Text, is_conflict: Bool, is_unsettled: Bool }
 
 pub fn Model.records(self) -> List<Expected> {
   var records = List<Expected>()
@@ -92,7 +145,9 @@ pub fn Model.records(self) -> List<Expected> {
     start = @start_on(day) else continue
     for pupil in Pupil.all {
       (teachers, desk) = (lines_for(@teachers, day, pupil), lines_for(@desk, day, pupil))
-      (status, arrival) = plain_merge(teachers + desk, start) else continue
+      merged = plain_merge(teachers + desk, start) else continue
+      standing = lines_for(@standing, day, pupil)
+      (status, arrival) = standing.first()?.said.shown() else merged
       minutes = if status == "late" and arrival is some(at) { "{at - start}" } else { "" }
       is_conflict = match (plain_merge(teachers, start), plain_merge(desk, start)) {
         (some(("late", some(first))), some(("late", some(second)))) => first != second
@@ -100,8 +155,12 @@ pub fn Model.records(self) -> List<Expected> {
         else => false
       }
 
+      statuses = @statuses(day, pupil)
+      is_routine = statuses == ["absent", "excused"] or statuses == ["late", "late"]
+      is_unsettled = not lines_for(@lapsed, day, pupil).is_empty()
+        or (is_conflict and standing.is_empty() and not is_routine)
       csv_line = "{pupil.name},2027-01-0{day},1,{status},{time_cell(arrival)},{minutes}"
-      records.push(Expected { day, pupil, csv_line, is_conflict })
+      records.push(Expected { day, pupil, csv_line, is_conflict, is_unsettled })
     }
   }
 
