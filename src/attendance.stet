@@ -18,7 +18,15 @@ import ./state { database, Slot, State, StudentId }
 import ./student_records
 import ./upload
 
-const upload_limits = http.Options { max_body: 20 << 20, cpu: 20s, time_limit: 120s }
+// Either can change 100,000 records at once, each with its ruling.
+const upload_limits = http.Options {
+  max_body: 20 << 20,
+  memory: 768 << 20,
+  cpu: 20s,
+  time_limit: 120s,
+}
+
+const delete_limits = http.Options { memory: 768 << 20, cpu: 20s }
 
 pub fn add_routes(edit router: http.Router<Text>) {
   router.with(keys.open_to_scripts, scripts => {
@@ -28,7 +36,7 @@ pub fn add_routes(edit router: http.Router<Text>) {
   router.read("GET /register", list_register)
   router.read("GET /conflicts", list_conflicts)
   router.read("GET /unsettled", list_unsettled)
-  router.with(http.Options { cpu: 20s }, group => group.write("DELETE /register/:date", delete_day))
+  router.with(delete_limits, group => group.write("DELETE /register/:date", delete_day))
 }
 
 // Uploading

@@ -12,7 +12,7 @@ import urllib.error
 import urllib.request
 
 MAX_ROWS = 50_000
-ADMIN = {"name": "admin", "password": "a long password"}
+ADMIN = {"name": "a" * 64, "password": "a long password"}
 
 
 def start():
@@ -60,6 +60,16 @@ def late_rows(numbers, arrival):
     return [",".join(slot(number)) + f",late,{arrival}\n" for number in numbers]
 
 
+def present_rows(numbers):
+    return [",".join(slot(number)) + ",present,08:09\n" for number in numbers]
+
+
+def all_periods_of(number):
+    """Names all 100 records of one student, for a ruling or a withdrawal."""
+    student, date, _ = slot(number)
+    return {"student": student, "date": date, "periods": [slot(n)[2] for n in range(100)]}
+
+
 def merged_file(token):
     status, body = call("GET", "/register.csv", token)
     assert status == 200, body
@@ -90,6 +100,23 @@ try:
     for path in ("/register", "/conflicts"):
         assert len(ok(call("GET", f"{path}?limit=1000", admin))["records"]) == 1000
 
+    # Every record needs a person, until the systems agree. Then each gets the longest ruling.
+    assert ok(upload(key, present_rows(first), present_rows(second)))["conflicts"] == 2 * MAX_ROWS
+    assert ok(upload(key, present_rows(second), present_rows(first)))["conflicts"] == 0
+    ruling = {"status": "late", "arrival": "08:03", "reason": "r" * 200}
+    for number in range(0, 2 * MAX_ROWS, 100):
+        assert len(ok(call("POST", "/rulings", admin, all_periods_of(number) | ruling))["records"]) == 100
+    assert merged_file(key) == [slot(n) + ["late", "08:03", "3"] for n in range(2 * MAX_ROWS)]
+    assert ok(call("GET", "/unsettled", admin))["records"] == []
+
+    # The heaviest upload makes them all lapse, and puts every record in both indexes.
+    summary = ok(upload(key, late_rows(first, "08:20"), late_rows(second, "08:20")))
+    assert summary == {"records": 2 * MAX_ROWS, "conflicts": 2 * MAX_ROWS, "lapsed": 2 * MAX_ROWS}, summary
+    for path in ("/register", "/conflicts", "/unsettled"):
+        assert len(ok(call("GET", f"{path}?limit=1000", admin))["records"]) == 1000
+        assert len(ok(call("GET", f"{path}?student={slot(MAX_ROWS)[0]}", admin))["records"]) == 100
+    assert call("POST", "/rulings/withdraw", admin, all_periods_of(0))[0] == 204
+
     # The day is full. It takes no more records, and the admin can still delete it.
     more = late_rows(range(2 * MAX_ROWS, 4 * MAX_ROWS), "08:07")
     assert upload(key, more[:MAX_ROWS], more[MAX_ROWS:])[0] == 409
@@ -97,7 +124,8 @@ try:
     deleted = call("DELETE", "/register/2027-01-07", admin)
     assert deleted[0] == 204, deleted
     assert merged_file(key) == []
-    assert ok(call("GET", "/conflicts", admin))["records"] == []
+    for path in ("/conflicts", "/unsettled"):
+        assert ok(call("GET", path, admin))["records"] == []
 
     server.terminate()
     assert server.wait(30) == 0, "the server didn't stop cleanly"
