@@ -23,12 +23,12 @@ pub type Entry {
   // The harms, whatever the order of rulings and uploads: an excused student who's reported absent,
   // two late records that don't give the earlier arrival, and negative late minutes.
   claim if @class_register?.status == :excused or @front_desk?.status == :excused {
-    @reported().status is not :absent
+    mark_reported(@ruling, @merged).status is not :absent
   }
   claim if @class_register?.status == :late and @front_desk?.status == :late {
-    @reported() == @merged
+    mark_reported(@ruling, @merged) == @merged
   }
-  claim @reported().fits(@start)
+  claim mark_reported(@ruling, @merged).fits(@start)
 
 pub Entry is store.Row
 
@@ -36,6 +36,10 @@ fn fits(mark: Mark?, start: Minute) -> Bool { mark?.fits(start) else true }
 
 fn merge_known(a: Mark?, b: Mark?, start: Minute) -> Mark? {
   if a is some(first) and b is some(second) { merge(first, second, start) } else { a else b }
+}
+
+fn mark_reported(ruling: Ruling?, merged: Mark) -> Mark {
+  if ruling is some(made) and not made.is_lapsed { made.mark } else { merged }
 }
 
 fn Entry.new(start: Minute, class_register: Mark?, front_desk: Mark?) -> Entry {
@@ -96,19 +100,22 @@ pub fn Entry.objection_to(self, mark: Mark) -> Objection? {
   if mark.fits(@start) { none } else { :is_before_start }
 }
 
-pub fn Entry.with_ruling(self, ruling: Ruling) -> Entry {
-  require @objection_to(ruling.mark) is none
+pub fn Entry.with_ruling(self, ruling: Ruling?) -> Entry {
+  require if ruling is some(new) { @objection_to(new.mark) is none }
 
   Entry { ..self, ruling }
 }
-
-pub fn Entry.without_ruling(self) -> Entry { Entry { ..self, ruling: none } }
 
 pub fn Entry.has_standing_ruling(self) -> Bool { @ruling is some(ruling) and not ruling.is_lapsed }
 
 // What the lists and the district are given.
 pub fn Entry.reported(self) -> Mark {
-  if @ruling is some(ruling) and not ruling.is_lapsed { ruling.mark } else { @merged }
+  claim match @ruling {
+    some(Ruling { is_lapsed: false, mark, .. }) => result == mark
+    else => result == @merged
+  }
+
+  mark_reported(@ruling, @merged)
 }
 
 pub fn Entry.late_minutes(self) -> Int? {
@@ -127,6 +134,10 @@ pub fn Entry.is_conflict(self) -> Bool {
 
 // Whether the record needs a person. SPEC.md's own rules settle the other conflicts.
 pub fn Entry.is_unsettled(self) -> Bool {
+  // The harm: a ruling that has stopped being reported, with nobody told.
+  claim if @ruling is some(ruling) and @reported() != ruling.mark { result }
+  claim if @ruling?.is_lapsed == true { result }
+
   if @ruling is some(ruling) { return ruling.is_lapsed }
   match (@class_register?.status, @front_desk?.status) {
     (some(:absent), some(:excused)) | (some(:excused), some(:absent)) => false

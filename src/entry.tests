@@ -70,7 +70,7 @@ test "a ruling is reported in place of the merge, and changes nothing else" {
   entry = both(late(510), excused)
   ruled = entry.ruled(late(490))
   expect ruled.reported() == late(490) and ruled.late_minutes() == 10
-  expect ruled.is_conflict() and not ruled.is_unsettled() and ruled.without_ruling() == entry
+  expect ruled.is_conflict() and not ruled.is_unsettled() and ruled.with_ruling(none) == entry
   expect entry.ruled(each(excused, Mark { status: :late })).late_minutes() is none
 }
 

@@ -7,6 +7,7 @@ import ./clock { Minute }
 import ./entry { Entry, Source }
 import ./export_file { max_problems, Problem, Row }
 import ./mark { arrival_in, is_merge_of, Mark }
+import ./ruling { Ruling }
 import ./state { Schedule, Slot, State }
 
 pub data Refused { problems: List<Problem> }
@@ -67,6 +68,27 @@ spec fn has_a_given_status(stored: Entry?, before: Entry?, rows: [Row], slot: Sl
   }
 }
 
+// Whether a system's status or arrival has changed, or it has its first. A placeholder isn't an
+// arrival.
+spec fn has_news(entry: Entry, before: Entry, source: Source) -> Bool {
+  now = mark_from(entry, source) else return false
+  was = mark_from(before, source) else return true
+  now.status != was.status or now.arrival != arrival_in(was, before.start)
+}
+
+// Whether a record has the ruling that it had before, if any, and that has lapsed just if it
+// should.
+spec fn keeps_ruling(stored: Entry?, before: Entry?) -> Bool {
+  opaque
+
+  entry = stored else return false
+  was = before else return entry.ruling is none
+  ruling = was.ruling else return entry.ruling is none
+  is_overtaken = (has_news(entry, was, :class_register) or has_news(entry, was, :front_desk))
+    and entry.merged != ruling.mark
+  entry.ruling == Ruling { ..ruling, is_lapsed: ruling.is_lapsed or is_overtaken }
+}
+
 spec fn fits_schedule(row: Row, state: State) -> Bool {
   state.start_in_force(row.slot) is some(start)
     and (if row.mark is Mark { status: :late, arrival: some(time) } { start <= time })
@@ -103,6 +125,14 @@ pub fn apply(edit state: State, rows: [Row]) -> Summary {
     every row in rows {
       before = (old state).register.row(row.slot)
       has_a_given_status(state.register.row(row.slot), before, rows, row.slot)
+    }
+  }
+
+  // No ruling is made, changed or lost. One lapses just when there's news that the merge doesn't
+  // agree with.
+  claim if succeeds {
+    every row in rows {
+      keeps_ruling(state.register.row(row.slot), (old state).register.row(row.slot))
     }
   }
 
@@ -189,6 +219,7 @@ fn entries_of(rows: [Row], days: Days) -> Map<Slot, Entry> {
 
   claim every slot, _ in result { rows.any(row => row.slot == slot) }
   claim every slot, entry in result { start_of(slot, days) == entry.start }
+  claim every _, entry in result { entry.ruling is none }
   claim every slot, entry in result { holds_rows(entry, rows, slot) }
 
   var entries = Map<Slot, Entry>()
@@ -229,6 +260,7 @@ spec fn is_update_of(stored: Entry?, before: Entry?, uploaded: Entry) -> Bool {
     and (before is none or before?.start == entry.start)
     and entry.class_register == newest_mark(before, uploaded, :class_register)
     and entry.front_desk == newest_mark(before, uploaded, :front_desk)
+    and (if uploaded.ruling is none { keeps_ruling(stored, before) })
 }
 
 fn save(edit state: State, entries: Map<Slot, Entry>) -> Summary {

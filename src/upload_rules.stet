@@ -100,7 +100,7 @@ spec fn is_in_both_files(slot: Slot, rows: [Row]) -> Bool {
     and not marks_in(rows, slot, :front_desk).is_empty()
 }
 
-// The systems' marks have changed places, and all that's reported is the same.
+// The systems' marks have changed places, and their merge is the same.
 spec fn are_swapped(a: Entry?, b: Entry?) -> Bool {
   if a is none and b is none { return true }
   a is some(first)
