@@ -2,7 +2,8 @@
 
 An HTTP service for one school. It takes the CSV exports of the teachers' class registers and of the
 front desk's sign-in log, merges them for each student and period, and stores the result. It lists
-the records where the two systems conflict, and serves the merged file for the district's report.
+the records where the two systems conflict, lets the office settle them, and serves the merged file
+for the district's report.
 
 Statuses win in the order late, present, excused, absent, and the earliest recorded arrival is kept.
 An absent row's time isn't an arrival, and nor is an excused row's from before the period's start.
@@ -42,6 +43,43 @@ A district script needs a key, which it sends in place of the token. The key is 
 
     curl $URL/keys -H "$AUTH" --json '{"label": "nightly", "password": "a long password"}'
 
+## Settling a conflict
+
+Say that s3 signs in at the desk, and then skips class. The merge has them present.
+
+    printf '%s\n' $HEADER s3,2027-01-07,1,absent, > classes.csv
+    printf '%s\n' $HEADER s3,2027-01-07,1,present,07:55 > desk.csv
+    curl $URL/uploads -H "$AUTH" -F class_register=@classes.csv -F front_desk=@desk.csv
+
+1. See what needs a person. This lists s3, but not s1 or s2, since the merge settles absent against
+   excused, and late against late.
+
+       curl $URL/unsettled -H "$AUTH"
+
+2. Make a ruling. Any member can, on any record, whether or not it's a conflict. It names 1 to 100
+   periods, and a reason of up to 200 bytes. A ruling of `late` may also have `"arrival": "08:10"`.
+
+       curl $URL/rulings -H "$AUTH" --json '{"student": "s3", "date": "2027-01-07",
+         "periods": ["1"], "status": "absent", "reason": "Signed in, then skipped class"}'
+
+   The merged file now has `s3,2027-01-07,1,absent,,`, and s3 is no longer unsettled. It's still in
+   `GET /conflicts`, with what each system said. In the lists, a record's `ruling` has its `status`,
+   `arrival`, `reason`, `by`, `at` and `lapsed`. The reason is never in the merged file or the log.
+
+3. Look at `GET /unsettled` again after later uploads. A ruling stands if they repeat or leave out its
+   rows. It lapses if either system's record changes, or a system sends its first, unless the merge
+   then has exactly the ruling's status and arrival. An upload's reply counts those as `lapsed`. The
+   merge is then reported again, and the record is unsettled until you rule again or withdraw.
+
+4. To go back to the merge, withdraw the ruling. If the conflict needs a person, it's unsettled again.
+
+       curl $URL/rulings/withdraw -H "$AUTH" \
+         --json '{"student": "s3", "date": "2027-01-07", "periods": ["1"]}'
+
+A ruling is saved for all of its periods or none. It gets 400 for a bad field, and then 404 if one of
+its records doesn't exist. Then it gets 409 for absent where either system says excused, for any
+record where both say late, or for an arrival before the period's start.
+
 ## Replacing an admin
 
 If an admin leaves, or their password is stolen:
@@ -61,15 +99,18 @@ An admin can remove any earlier admin, but gets 403 for themselves or a later on
 |-|-|-|
 | `POST /uploads` | staff, script | Merges the form's files `class_register` and `front_desk`. If any line is bad, it saves nothing, and answers 422 with up to 100 `problems`, each with its file and line |
 | `GET /register.csv` | staff, script | The merged file |
-| `GET /register`, `GET /conflicts` | staff | Merged records, beside what each system said. For another page, pass the reply's `next` as `cursor`. `limit` is 200, and at most 1,000 |
-| `DELETE /register/:date` | admin | Deletes a day's records |
+| `GET /register`, `GET /conflicts`, `GET /unsettled` | staff | Records as they're reported, beside what each system said and any ruling. For another page, pass the reply's `next` as `cursor`. `limit` is 200, and at most 1,000 |
+| `POST /rulings` | staff | Gives records a ruling, in place of any earlier one, and answers with those `records` |
+| `POST /rulings/withdraw` | staff | Removes rulings, standing or lapsed. If one of the periods has none, it changes nothing and answers 404 |
+| `DELETE /register/:date` | admin | Deletes a day's records, and their rulings |
 | `GET /schedules`, `PUT` and `DELETE /schedules/:from` | staff | Bell schedules. Each is in force from its date until the next one |
 | `GET` and `POST /staff`, `DELETE /staff/:id` | admin | Staff accounts. A new one has a `name` and a `password` |
 | `GET` and `POST /keys`, `DELETE /keys/:id` | admin | Keys for district scripts |
 | `POST /password`, `POST /logout` | staff | The first takes `old_password` and `new_password` |
 | `POST /login`, `GET /healthz` | anyone | |
 
-The merged file and the two lists take `from` and `to` dates, which are optional and inclusive.
+The merged file and the three lists take `from` and `to` dates, which are optional and inclusive. The
+lists also take a `student`, and then give only that student's records.
 
 An export is UTF-8 CSV with the columns `student`, `date`, `period`, `status` and `arrival` (or
 `arrival time`), in any order. Dates look like 2027-01-07, and times are on the 24-hour clock. A file
@@ -80,11 +121,15 @@ students. Past that it gets 422, so ask for fewer days.
 ## Limits to know about
 
 - **An old export that's sent again can undo its own system's excuse,** with no warning. A system's
-  newest record replaces its older one, since that's how a correction goes through.
+  newest record replaces its older one, since that's how a correction goes through. An old export,
+  or two files sent the wrong way round, can also make rulings lapse, and those have to be made again.
 - **A present row's time is believed,** even if it's 00:00 or on the 12-hour clock. So `present,1:20`
   cancels the other system's `late,13:20`. That's listed as a conflict.
 - **Ids that only look alike are different students.** `Zoë` is two students if one system writes its
   accent as a separate character, and then one's excuse doesn't cover the other's absence.
+- **The first start on data from before rulings reads every record,** to list the unsettled ones. That
+  takes about three seconds for a year of 2,000 students. Once there's a ruling, an earlier release
+  won't start on the data.
 
 ## What's proved, and what's tested
 
@@ -102,22 +147,34 @@ Proved, for all inputs:
   or is late before that period starts. That leaves out the limits on size. A refused upload changes
   nothing.
 - **Merging.** Each student-period in an accepted upload is stored once, and no other record changes.
-  Its status and arrival are just what the precedence makes of its rows, along with the earlier
-  record of a system that sent none. So with one row in each file, excused and absent give excused,
-  late and excused give late, and two late times give the earlier one. The status is always one that
-  those rows or that earlier record gave. Nobody is stored as absent if a row of that upload says
-  otherwise. A later upload can still replace its own system's excuse with an absence.
+  Its merge is just what the precedence makes of its rows, along with the earlier record of a system
+  that sent none. So with one row in each file, excused and absent give excused, late and excused
+  give late, and two late times give the earlier one. The merge's status is always one that those
+  rows or that earlier record gave, and isn't absent if a row of that upload says otherwise. A later
+  upload can still replace its own system's excuse with an absence.
 - **Swapping the files,** even with their rows reordered or repeated, doesn't change whether the rows
-  are accepted. It changes no merged record or conflict, for a student-period that's new or is in
+  are accepted. It changes no merge or conflict, for a student-period that's new or is in
   both files. For one that's already stored and is now in only one file, the earlier uploads have to
   have been swapped too, since a file replaces its own system's record.
-- **Late minutes** are the arrival minus the period's start, and are never negative. That start is
-  the one in the schedule that's in force on the record's day. It's so of a new server, and every
-  route keeps it so. Nothing checks it of data that was put there some other way.
+- **Making and withdrawing rulings.** A ruling is refused just when a record is missing, or for one
+  of the three causes of a 409. A withdrawal is refused just when a record has no ruling. If either is
+  refused, nothing changes. Otherwise each named record has the new ruling, or none, and its systems'
+  records and every other record are as they were.
+- **Lapsing.** An upload makes, removes and rewords no ruling, and revives none. It makes one lapse
+  just when a system's status or arrival changes or is new, and the merge then differs from the
+  ruling. Dropping an excuse's early time isn't such a change.
+- **What's reported** is the ruling while it stands, and otherwise the merge. Whatever the order of
+  rulings and uploads, nobody whose record in either system is an excuse is reported absent, and two
+  late times give the earlier one. A record whose ruling has lapsed counts as unsettled. That the
+  list then shows it is only tested.
+- **Late minutes** are the reported arrival minus the period's start, and are never negative. That
+  start is the one in the schedule that's in force on the record's day. It's so of a new server, and
+  every route keeps it so. Nothing checks it of data that was put there some other way.
 - **The merged file** reads back as the header and exactly one line for each record of the days that
   were asked for, which is every day if none are given. Each line has that record's student, date,
-  period, status, arrival and late minutes, once any `'` that guards a formula is taken off. The
-  order of the lines, and that only a file that's too large is refused, are only tested.
+  period, reported status and arrival, and late minutes, once any `'` that guards a formula is taken
+  off. It has nothing else, so no reason. The order of the lines, and that only a file that's too
+  large is refused, are only tested.
 - **Routes.** Each one but `POST /login` and `GET /healthz` is declared to need a session or a key.
   None moves or drops a period on a day that has records, or removes a record for anyone but the
   admin.
@@ -129,13 +186,18 @@ record are checked at each write too.
 Only tested:
 
 - What joins the proved parts: taking the two files from the form, handing all their rows to the
-  merge, and sending the merged file. The whole server is compared with a plain model, over series of
-  uploads, schedule changes, deleted days and power cuts.
-- Which records count as conflicts, the two lists, and the counts in an upload's reply.
+  merge, reading a ruling from its request, and sending the merged file. The whole server is compared
+  with a plain model, over series of uploads, rulings, withdrawals, schedule changes, deleted days and
+  power cuts.
+- Which records count as conflicts and which of those need a person, the three lists, finding one
+  student's records, the counts in an upload's reply, and the order of a ruling's refusals.
 - Which line a bad byte is blamed on, and which day a refused change of schedule names.
-- That an upload is saved whole or not at all through crashes and disk faults, and is never lost once
-  it's acknowledged. Also uploads that race with each other, a new schedule or a delete.
+- That an upload, a ruling or a withdrawal is saved whole or not at all through crashes and disk
+  faults, and is never lost once it's acknowledged. Also uploads that race with each other, a ruling,
+  a new schedule or a delete.
+- That a reason is never logged, and that no reply to a key or a stranger depends on one.
 - Signing in, which staff and keys may use each route, and that no reply to a stranger, a removed
   member or a revoked key depends on what was uploaded.
 - Who may remove whom, that the newest admin stays, and that every route refuses a removed admin.
-- The largest upload, and deleting the largest day, which test/run.py tries on the built server.
+- The largest upload, and deleting the largest day, each with the longest ruling on every record.
+  test/run.py tries those on the built server.
