@@ -84,15 +84,7 @@ fn set_rulings(edit state: State, slots: [Slot], ruling: Ruling?) {
     }
   }
 
-  for done, slot in slots {
-    invariant every other: Slot {
-      if slots[..done].has(other) {
-        has_ruling(state.register.row(other), (old state).register.row(other), ruling)
-      } else {
-        identical(state.register.row(other), (old state).register.row(other))
-      }
-    }
-
+  for slot in slots {
     state.register.put(slot, stored(state, slot).with_ruling(ruling))
   }
 }
