@@ -1,9 +1,10 @@
 # Notes
 
 ## Open questions about the spec
-- Should a ruling lapse when all that an upload changes is to drop an excuse's early time, which an old
-  release had saved? The lists then show something else for that system, but its rows were only
-  repeated or left out. For now the ruling stands, since the upload told the office nothing new.
+- Should the nightly script get the reasons of the rulings that its upload made lapse? The ticket asks
+  for `lapsed_records` in the form of `GET /register`, which has them, but rule 13 keeps reasons from
+  a key. For now the rule wins: a key gets the same list with each `reason` null. It does get the rest
+  of each record, including what each system said and who ruled, which a key couldn't see before.
 
 ## Rules that must always hold
 1. It makes no difference to the merge of two records which file each came from.
@@ -24,6 +25,8 @@
     with its day or lapses, and every lapsed one is in the unsettled list.
 12. A request to make or withdraw rulings is saved whole or not at all.
 13. Only signed-in staff ever see a ruling's reason. It's never in the merged file or the log.
+14. An upload's `lapsed_records` has just the records whose rulings that upload made lapse, once each
+    and in the register's order, or the first 100 of them.
 
 ## Other rules
 - Unless a ruling says so, a student whom either system saw is never reported as away, and an excuse
@@ -69,6 +72,8 @@
 - A ruling lapses when an upload changes either system's status or arrival, or brings a system's first
   row, unless the merge then has exactly the ruling's status and arrival. So a ruling of present,
   which has no arrival, lapses when the systems change to `present,07:55`.
+- A ruling stands when all that an upload changes is to drop an excuse's early time, which an old
+  release had saved.
 - A lapsed ruling never stands again, even if the rows change back or the systems catch up later.
 - A ruling's status is in lower case. Its arrival is read as in an upload, so `8:10` and `08:10:30` are
   08:10. A ruling of late with no arrival reports none, even if a system has one.
