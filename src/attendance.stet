@@ -61,6 +61,26 @@ fn read_export(form: multipart.Form, source: Source) -> export_file.Contents {
   export_file.read(source, file.content)
 }
 
+const max_lapsed_records = 100
+
+data UploadView is Json {
+  records: Int,
+  conflicts: Int,
+  lapsed: Int,
+  lapsed_records: List<RecordView>,
+}
+
+fn upload_view(state: State, summary: upload.Summary, is_for_staff: Bool) -> UploadView {
+  upload.Summary { records, conflicts, lapsed } = summary
+  lapsed_records = lapsed.first_items(max_lapsed_records).map(slot => {
+    entry = state.register.get(slot) else panic("an upload removes no record")
+    record = record_view(slot, entry)
+    if is_for_staff { record } else { record.without_reason() }
+  })
+
+  UploadView { records, conflicts, lapsed: lapsed.size, lapsed_records }
+}
+
 fn receive(caller: SignedIn<Text>, request: Request, form: multipart.Form) -> Response {
   contents = request.compute(() => {
     // A third file would be silently left out of the register.
@@ -74,12 +94,14 @@ fn receive(caller: SignedIn<Text>, request: Request, form: multipart.Form) -> Re
   })
 
   if not contents.problems.is_empty() { return refuse(contents.problems) }
-  database.write(request, caller, (state, _) => {
+  database.write(request, caller, (state, tx) => {
     summary = upload.apply(edit state, contents.rows) catch refused {
       return refuse(refused.problems)
     }
 
-    http.json_of(200, summary)
+    // A key may upload, but it isn't a member, and only members may see a ruling's reason.
+    is_for_staff = tx.members.get(tx.user_id) is not none
+    http.json_of(200, upload_view(state, summary, is_for_staff))
   })
 }
 
@@ -99,7 +121,7 @@ MarkView is Json { writes_null = true }
 data RulingView {
   status: Status,
   arrival: Text?,
-  reason: Reason,
+  reason: Reason?,  // none if it's withheld
   by: Text,
   at: time.Timestamp,
   lapsed: Bool,
@@ -150,6 +172,10 @@ pub fn record_view(slot: Slot, entry: Entry) -> RecordView {
     front_desk: entry.front_desk.map(mark => mark_view(mark)),
     ruling: entry.ruling.map(ruling => ruling_view(ruling)),
   }
+}
+
+fn RecordView.without_reason(self) -> RecordView {
+  RecordView { ..self, ruling: @ruling.map(ruling => RulingView { ..ruling, reason: none }) }
 }
 
 // The days from `from` to `to`, including both.

@@ -95,11 +95,17 @@ fn upload(client: TestClient, register_rows: Str, desk_rows: Str) -> Reply {
 }
 
 // A page of records, each as its student, period, status and late minutes.
-fn records_in(page: Reply) -> List<Text> {
-  List.filled_by(page.int_at("records.size"), i => {
-    words = ["student", "period", "status"].map(field => page.text_at("records.{i}.{field}"))
-    "{words.join(" ")} {page.json_at("records.{i}.late_minutes")}"
+fn records_in(page: Reply, list: Str = "records") -> List<Text> {
+  List.filled_by(page.int_at("{list}.size"), i => {
+    words = ["student", "period", "status"].map(field => page.text_at("{list}.{i}.{field}"))
+    "{words.join(" ")} {page.json_at("{list}.{i}.late_minutes")}"
   })
+}
+
+fn lapsed_in(reply: Reply) -> List<Text> { records_in(reply, "lapsed_records") }
+
+fn counts_in(reply: Reply) -> (Int, Int, Int) {
+  (reply.int_at("records"), reply.int_at("conflicts"), reply.int_at("lapsed"))
 }
 
 const teachers_rows = """
@@ -120,7 +126,8 @@ test "two exports are merged, whichever is which" {
   (first, second) = each((teachers_rows, desks_rows), (desks_rows, teachers_rows))
   with_server(() => {
     admin = open_school()
-    expect upload(admin, first, second).body == `{"records":5,"conflicts":2,"lapsed":0}`
+    expect upload(admin, first, second).body
+      == `{"records":5,"conflicts":2,"lapsed":0,"lapsed_records":[]}`
     expect records_in(admin.get("/register")) == [
       "s1 1 excused null",
       "s2 1 late 12",
@@ -385,7 +392,8 @@ test "an excuse's time before the period's start isn't an arrival, whichever fil
   (first, second) = each((teachers, desk), (desk, teachers))
   with_server(() => {
     admin = open_school()
-    expect upload(admin, first, second).body == `{"records":3,"conflicts":3,"lapsed":0}`
+    expect upload(admin, first, second).body
+      == `{"records":3,"conflicts":3,"lapsed":0,"lapsed_records":[]}`
     expect merged_rows(admin) == first_period(["s1,late,08:20,20", "s2,excused,,", "s3,late,,"])
   })
 }
@@ -413,7 +421,7 @@ test "two ids that differ after two spaces in a row are two students" {
   with_server(() => {
     admin = open_school()
     reply = upload(admin, first_period(["Ann  Lee,absent,"]), first_period(["Ann  Ray,excused,"]))
-    expect reply.body == `{"records":2,"conflicts":0,"lapsed":0}`
+    expect reply.body == `{"records":2,"conflicts":0,"lapsed":0,"lapsed_records":[]}`
     expect merged_rows(admin) == first_period(["Ann  Lee,absent,,", "Ann  Ray,excused,,"])
   })
 }
@@ -647,7 +655,8 @@ fn office_with_disputes() -> Office {
   admin = open_school()
   ann_id = hire(admin, "ann")
   (script, _) = new_script(admin, "nightly")
-  expect upload_disputes(script).body == `{"records":6,"conflicts":4,"lapsed":0}`
+  expect upload_disputes(script).body
+    == `{"records":6,"conflicts":4,"lapsed":0,"lapsed_records":[]}`
   Office { admin, ann: log_in("ann"), ann_id, script }
 }
 
@@ -782,7 +791,9 @@ fn upload_news(client: TestClient) -> Reply {
 test "a ruling lapses when a system has news, and is unsettled until it's made again" {
   with_server(() => {
     Office { ann, script, .. } = settled_office()
-    expect upload_news(script).body == `{"records":3,"conflicts":1,"lapsed":2}`
+    reply = upload_news(script)
+    expect counts_in(reply) == (3, 1, 2)
+    expect lapsed_in(reply) == ["s1 1 excused null", "s4 2 absent null"]
     lapsed_rows =
       settled_rows.replace("1,absent,,", "1,excused,,").replace("2,excused,,", "2,absent,,")
     expect merged_rows(script) == lapsed_rows
@@ -903,6 +914,92 @@ test "a ruling outlasts the member who made it, but not its day" {
     expect upload_disputes(admin).status() == 200
     expect admin.get("/register").body.count(`"ruling":null`) == 6
     expect merged_rows(admin).contains("s4,2027-01-07,1,absent,,\ns4,2027-01-07,2,absent,,\n")
+  })
+}
+
+// Which rulings an upload made lapse
+
+// The day has a period 10, which sorts before 2. Ann has ruled five absences excused.
+fn office_with_excuses() -> Office {
+  admin = log_in("admin")
+  periods = usual_periods.replace("]", `,{"name":"10","start":"14:00"}]`)
+  expect set_schedule(admin, "2027-01-04", periods).status() == 200
+  ann_id = hire(admin, "ann")
+  ann = log_in("ann")
+  (script, _) = new_script(admin, "nightly")
+  absences = first_period(["s1,absent,", "s2,absent,", "s3,absent,"])
+    + "s1,2027-01-07,2,absent,\ns1,2027-01-07,10,absent,"
+  none_lapsed = `{"records":5,"conflicts":0,"lapsed":0,"lapsed_records":[]}`
+  expect upload(script, absences, "").body == none_lapsed
+  for (student, ruled) in [("s1", "1 2 10"), ("s2", "1"), ("s3", "1")] {
+    expect rule(ann, student, ruled, "excused").status() == 200
+  }
+
+  expect upload(ann, absences, "").body == none_lapsed
+  Office { admin, ann, ann_id, script }
+}
+
+// The class register catches up with s2's ruling, and the front desk saw s1 in two periods.
+fn upload_sightings(client: TestClient) -> Reply {
+  desk = "s1,2027-01-07,2,present,\n" + "s1,2027-01-07,10,late,14:05\n".repeat(2)
+  upload(client, first_period(["s2,excused,"]), desk)
+}
+
+test "an upload lists the records whose rulings it made lapse, once each, and no earlier ones" {
+  with_server(() => {
+    ann = office_with_excuses().ann
+    first = upload_sightings(ann)
+    expect counts_in(first) == (3, 2, 2)
+    expect lapsed_in(first) == ["s1 10 late 5", "s1 2 present null"]
+    expect first.text_at("lapsed_records.0.arrival") == "14:05"
+    expect first.text_at("lapsed_records.0.ruling.status") == "excused"
+    expect first.text_at("lapsed_records.0.ruling.by") == "ann"
+    expect first.json_at("lapsed_records.0.ruling.lapsed") == "true"
+    expect first.json_at("lapsed_records") == ann.get("/unsettled").json_at("records")
+
+    second = upload(ann, "", "s1,2027-01-07,2,late,09:10\ns3,2027-01-07,1,present,07:55")
+    expect counts_in(second) == (2, 2, 1) and lapsed_in(second) == ["s3 1 present null"]
+    expect ann.get("/unsettled").int_at("records.size") == 3
+  })
+}
+
+test "a refused upload lists no records, and makes no ruling lapse" {
+  bad_row = each("s2,2027-01-07,1,gone,", "s2,2027-01-07,7,absent,")
+  with_server(() => {
+    ann = office_with_excuses().ann
+    refusal = upload(ann, "", "s1,2027-01-07,1,present,\n{bad_row}")
+    expect refusal.status() == 422 and not refusal.contains("lapsed_records")
+    expect ann.get("/register?student=s1").json_at("records.0.ruling.lapsed") == "false"
+  })
+}
+
+test "an upload lists the first 100 lapsed records in the register's order, and counts them all" {
+  set_time_limit(120s)
+  students = List.filled_by(101, i => "a{(i + 1).zero_pad(3)}")
+  with_server(() => {
+    ann = office_with_excuses().ann
+    expect upload_sightings(ann).status() == 200
+    absences = students.map(student => "{student},2027-01-08,1,absent,\n").join("")
+    expect upload(ann, absences, "").status() == 200
+    for student in students {
+      expect rule(ann, student, "1", "excused", day: 8).status() == 200
+    }
+
+    sightings = students.reversed().map(student => "{student},2027-01-08,1,present,\n").join("")
+    reply = upload(ann, "", sightings + "s1,2027-01-07,1,present,")
+    expect counts_in(reply) == (102, 102, 102)
+    expect lapsed_in(reply)
+      == ["s1 1 present null"] + students[..99].map(student => "{student} 1 present null")
+  })
+}
+
+test "a key gets the same lapsed records as staff, but without their reasons" {
+  with_server(() => {
+    Office { ann, script, .. } = office_with_excuses()
+    reply = upload_sightings(script)
+    expect counts_in(reply) == (3, 2, 2) and not reply.contains("A note")
+    expect reply.json_at("lapsed_records")
+      == ann.get("/unsettled").json_at("records").replace(`"reason":"A note"`, `"reason":null`)
   })
 }
 

@@ -1,7 +1,6 @@
 // Merges the rows of an upload into the stored register.
 part upload_rules, proofs/upload
 
-import json { Json }
 import time { Date }
 import ./clock { Minute }
 import ./entry { Entry, Source }
@@ -12,9 +11,9 @@ import ./state { Schedule, Slot, State }
 
 pub data Refused { problems: List<Problem> }
 
-// How many student-periods an upload had, how many of those are now in conflict, and how many
-// rulings it made lapse.
-pub data Summary is Json { records: Int, conflicts: Int, lapsed: Int }
+// How many student-periods an upload had, how many of those are now in conflict, and those whose
+// rulings it made lapse, in the register's order.
+pub data Summary { records: Int, conflicts: Int, lapsed: List<Slot> }
 
 // The schedule of each day in an upload that has one.
 type Days = Map<Date, Schedule>
@@ -273,7 +272,7 @@ fn save(edit state: State, entries: Map<Slot, Entry>) -> Summary {
     entries.has(slot) or identical(state.register.row(slot), (old state).register.row(slot))
   }
 
-  var conflicts = 0, lapsed = 0
+  var conflicts = 0, lapsed = List<Slot>()
   for slot, uploaded in entries {
     invariant every done, given in entries {
       _rest.has(done)
@@ -288,9 +287,12 @@ fn save(edit state: State, entries: Map<Slot, Entry>) -> Summary {
 
     (before, after) = save_entry(edit state, slot, uploaded)
     if after.is_conflict() { conflicts += 1 }
-    if before?.has_standing_ruling() == true and not after.has_standing_ruling() { lapsed += 1 }
+    if before?.has_standing_ruling() == true and not after.has_standing_ruling() {
+      lapsed.push(slot)
+    }
   }
 
+  lapsed.sort()
   Summary { records: entries.size, conflicts, lapsed }
 }
 

@@ -7,6 +7,7 @@ import csv
 import io
 import json
 import os
+import random
 import subprocess
 import urllib.error
 import urllib.request
@@ -87,9 +88,9 @@ try:
     # which changes every record and puts it in conflict.
     first, second = range(MAX_ROWS), range(MAX_ROWS, 2 * MAX_ROWS)
     summary = ok(upload(key, late_rows(first, "08:20"), late_rows(second, "08:20")))
-    assert summary == {"records": 2 * MAX_ROWS, "conflicts": 0, "lapsed": 0}, summary
+    assert summary == {"records": 2 * MAX_ROWS, "conflicts": 0, "lapsed": 0, "lapsed_records": []}, summary
     summary = ok(upload(key, late_rows(second, "08:07"), late_rows(first, "08:07")))
-    assert summary == {"records": 2 * MAX_ROWS, "conflicts": 2 * MAX_ROWS, "lapsed": 0}, summary
+    assert summary == {"records": 2 * MAX_ROWS, "conflicts": 2 * MAX_ROWS, "lapsed": 0, "lapsed_records": []}, summary
     assert upload(key, late_rows(range(MAX_ROWS + 1), "08:01"), [])[0] == 422
 
     server.kill()
@@ -109,9 +110,14 @@ try:
     assert merged_file(key) == [slot(n) + ["late", "08:03", "3"] for n in range(2 * MAX_ROWS)]
     assert ok(call("GET", "/unsettled", admin))["records"] == []
 
-    # The heaviest upload makes them all lapse, and puts every record in both indexes.
-    summary = ok(upload(key, late_rows(first, "08:20"), late_rows(second, "08:20")))
+    # The heaviest upload makes them all lapse, and puts every record in both indexes. Its rows are
+    # shuffled, so that the reply's list takes the most sorting.
+    rows = [random.Random(1).sample(late_rows(numbers, "08:20"), MAX_ROWS) for numbers in (first, second)]
+    summary = ok(upload(key, *rows))
+    listed = summary.pop("lapsed_records")
     assert summary == {"records": 2 * MAX_ROWS, "conflicts": 2 * MAX_ROWS, "lapsed": 2 * MAX_ROWS}, summary
+    earliest = ok(call("GET", "/unsettled?limit=100", admin))["records"]
+    assert listed == [record | {"ruling": record["ruling"] | {"reason": None}} for record in earliest]
     for path in ("/register", "/conflicts", "/unsettled"):
         assert len(ok(call("GET", f"{path}?limit=1000", admin))["records"]) == 1000
         assert len(ok(call("GET", f"{path}?student={slot(MAX_ROWS)[0]}", admin))["records"]) == 100
