@@ -993,6 +993,66 @@ test "an upload lists the first 100 lapsed records in the register's order, and 
   })
 }
 
+test "lapsed records are in the register's order, however odd their ids" {
+  students = [
+    "\u{1f600}",
+    "\u{ff5e}",
+    "é",
+    "s9",
+    "s10",
+    "s1!",
+    "s1 a",
+    "s1\u{1}",
+    "s1\u{0}",
+    "s1",
+    "S1",
+  ]
+  slots = students.flat_map(student => ["2", "1"].map(period => "{student},2027-01-07,{period}"))
+  with_server(() => {
+    admin = open_school()
+    expect upload(admin, slots.map(slot => "{slot},absent,\n").join(""), "").status() == 200
+    for student in students {
+      expect rule(admin, student, "1 2", "excused").status() == 200
+    }
+
+    reply = upload(admin, "", slots.map(slot => "{slot},present,\n").join(""))
+    expect reply.int_at("lapsed") == slots.size
+    expect reply.json_at("lapsed_records") == admin.get("/register").json_at("records")
+  })
+}
+
+test "of two uploads that race to make the same rulings lapse, just one lists them" {
+  with_server(() => {
+    Office { ann, script, .. } = office_with_excuses()
+    lists = simulate(only: [], () => tasks.map_index(2, i => {
+      lapsed_in(upload_sightings(if i == 0 { ann } else { script }))
+    }))
+
+    expect lists[0] + lists[1] == ["s1 10 late 5", "s1 2 present null"]
+    expect lists.any(list => list.is_empty())
+  })
+}
+
+// A repeat has to be the same byte for byte, so this doesn't use `upload`.
+test "a key can't get a member's reply by repeating their upload and its idempotency key" {
+  form = multipart.encode([
+    :file("class_register", "export.csv", "text/csv", header),
+    :file("front_desk", "export.csv", "text/csv", header + first_period(["s1,present,"])),
+  ])
+  with_server(() => {
+    Office { ann, script, .. } = office_with_excuses()
+    replies = [ann, ann, script].map(client => {
+      client
+        .with_header("idempotency-key", "tonight")
+        .with_header("content-type", form.content_type)
+        .call_with_bytes("POST", "/uploads", form.body)
+    })
+
+    expect replies[0].contains("A note") and replies[1].text_at("error") == "already_done"
+    expect replies[2].body == `{"records":1,"conflicts":1,"lapsed":0,"lapsed_records":[]}`
+  })
+}
+
 test "a key gets the same lapsed records as staff, but without their reasons" {
   with_server(() => {
     Office { ann, script, .. } = office_with_excuses()
@@ -1196,10 +1256,10 @@ type Action =
 type Actions = List<Action> where it.size <= 14
 
 // A page of records, as the merged file would have them.
-fn csv_lines_in(page: Reply) -> List<Text> {
+fn csv_lines_in(page: Reply, list: Str = "records") -> List<Text> {
   fields = ["student", "date", "period", "status", "arrival", "late_minutes"]
-  List.filled_by(page.int_at("records.size"), i => {
-    cells = fields.map(field => page.json_at("records.{i}.{field}"))
+  List.filled_by(page.int_at("{list}.size"), i => {
+    cells = fields.map(field => page.json_at("{list}.{i}.{field}"))
     cells.join(",").replace(`"`, "").replace("null", "")
   })
 }
@@ -1209,7 +1269,7 @@ fn act(admin: TestClient, edit model: Model, action: Action) {
     :upload(teachers, desk) => {
       reply =
         upload(admin, teachers.map(it => it.text()).join(""), desk.map(it => it.text()).join(""))
-      lapsed_before = model.lapsed.size
+      before = copy model
       status = model.upload(teachers, desk)
       expect reply.status() == status
       if status != 200 { return }
@@ -1217,7 +1277,9 @@ fn act(admin: TestClient, edit model: Model, action: Action) {
         model.records().filter(it => not lines_for(teachers + desk, it.day, it.pupil).is_empty())
       expect reply.int_at("records") == sent.size
       expect reply.int_at("conflicts") == sent.count(it => it.is_conflict)
-      expect reply.int_at("lapsed") == model.lapsed.size - lapsed_before
+      expect reply.int_at("lapsed") == model.lapsed.size - before.lapsed.size
+      expect csv_lines_in(reply, "lapsed_records")
+        == model.lapsed_since(before).map(it => it.csv_line)
     }
     :set_schedule(day, start) => {
       reply =

@@ -166,3 +166,11 @@ pub fn Model.records(self) -> List<Expected> {
 
   records
 }
+
+// The records whose rulings stood before, and have now lapsed. There can't be 100 in this world.
+pub fn Model.lapsed_since(self, before: Model) -> List<Expected> {
+  @records().filter(it => {
+    not lines_for(before.standing, it.day, it.pupil).is_empty()
+      and not lines_for(@lapsed, it.day, it.pupil).is_empty()
+  })
+}
