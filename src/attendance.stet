@@ -71,6 +71,16 @@ data UploadView is Json {
 }
 
 fn upload_view(state: State, summary: upload.Summary, is_for_staff: Bool) -> UploadView {
+  claim result.lapsed == summary.lapsed.size
+  claim result.lapsed_records.size == min(summary.lapsed.size, 100)
+  claim every at, record in result.lapsed_records {
+    (date, student, period) = summary.lapsed[at]
+    record.date == date and record.student == student and record.period == period
+  }
+
+  // The harm: a reason that reaches someone who isn't staff.
+  claim is_for_staff or every record in result.lapsed_records { record.ruling?.reason is none }
+
   upload.Summary { records, conflicts, lapsed } = summary
   lapsed_records = lapsed.first_items(max_lapsed_records).map(slot => {
     entry = state.register.get(slot) else panic("an upload removes no record")

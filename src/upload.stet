@@ -88,6 +88,19 @@ spec fn keeps_ruling(stored: Entry?, before: Entry?) -> Bool {
   entry.ruling == Ruling { ..ruling, is_lapsed: ruling.is_lapsed or is_overtaken }
 }
 
+spec fn has_just_lapsed(stored: Entry?, before: Entry?) -> Bool {
+  before?.ruling?.is_lapsed == false and stored?.ruling?.is_lapsed == true
+}
+
+// Whether these are just the records whose rulings stood before and have now lapsed, once each and
+// in order.
+spec fn lists_lapses(slots: [Slot], state: State, before: State) -> Bool {
+  slots.is_sorted() and every slot: Slot {
+    is_new = has_just_lapsed(state.register.row(slot), before.register.row(slot))
+    slots.count_of(slot) == if is_new { 1 } else { 0 }
+  }
+}
+
 spec fn fits_schedule(row: Row, state: State) -> Bool {
   state.start_in_force(row.slot) is some(start)
     and (if row.mark is Mark { status: :late, arrival: some(time) } { start <= time })
@@ -134,6 +147,8 @@ pub fn apply(edit state: State, rows: [Row]) -> Summary {
       keeps_ruling(state.register.row(row.slot), (old state).register.row(row.slot))
     }
   }
+
+  claim if succeeds { lists_lapses(result.lapsed, state, old state) }
 
   // Nothing else is added, changed or removed.
   claim every slot: Slot {
@@ -272,6 +287,8 @@ fn save(edit state: State, entries: Map<Slot, Entry>) -> Summary {
     entries.has(slot) or identical(state.register.row(slot), (old state).register.row(slot))
   }
 
+  claim lists_lapses(result.lapsed, state, old state)
+
   var conflicts = 0, lapsed = List<Slot>()
   for slot, uploaded in entries {
     invariant every done, given in entries {
@@ -283,6 +300,11 @@ fn save(edit state: State, entries: Map<Slot, Entry>) -> Summary {
       if _rest.has(other) or not entries.has(other) {
         identical(state.register.row(other), (old state).register.row(other))
       }
+    }
+
+    invariant every other: Slot {
+      is_new = has_just_lapsed(state.register.row(other), (old state).register.row(other))
+      lapsed.count_of(other) == if is_new { 1 } else { 0 }
     }
 
     (before, after) = save_entry(edit state, slot, uploaded)
@@ -298,6 +320,7 @@ fn save(edit state: State, entries: Map<Slot, Entry>) -> Summary {
 
 // Returns the entry as it was, and as it now stands.
 fn save_entry(edit state: State, slot: Slot, uploaded: Entry) -> (Entry?, Entry) {
+  claim result.0 == (old state).register.row(slot) and result.1 == state.register.row(slot)
   claim identical(state.schedules, (old state).schedules)
   claim is_update_of(state.register.row(slot), (old state).register.row(slot), uploaded)
   claim every other: Slot {
