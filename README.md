@@ -68,8 +68,12 @@ Say that s3 signs in at the desk, and then skips class. The merge has them prese
 
 3. Look at `GET /unsettled` again after later uploads. A ruling stands if they repeat or leave out its
    rows. It lapses if either system's record changes, or a system sends its first, unless the merge
-   then has exactly the ruling's status and arrival. An upload's reply counts those as `lapsed`. The
-   merge is then reported again, and the record is unsettled until you rule again or withdraw.
+   then has exactly the ruling's status and arrival. The merge is then reported again, and the record
+   is unsettled until you rule again or withdraw.
+
+   An upload's reply counts the rulings that it made lapse as `lapsed`, and lists the first 100 of
+   their records as `lapsed_records`, in the form and order of `GET /register`. If the upload was sent
+   with a key, each ruling's `reason` is null, since only signed-in staff may see it.
 
 4. To go back to the merge, withdraw the ruling. If the conflict needs a person, it's unsettled again.
 
@@ -97,7 +101,7 @@ An admin can remove any earlier admin, but gets 403 for themselves or a later on
 
 | Route | Who | What it does |
 |-|-|-|
-| `POST /uploads` | staff, script | Merges the form's files `class_register` and `front_desk`. If any line is bad, it saves nothing, and answers 422 with up to 100 `problems`, each with its file and line |
+| `POST /uploads` | staff, script | Merges the form's files `class_register` and `front_desk`, and answers with the counts `records`, `conflicts` and `lapsed`, and the list `lapsed_records`. If any line is bad, it saves nothing, and answers 422 with up to 100 `problems`, each with its file and line |
 | `GET /register.csv` | staff, script | The merged file |
 | `GET /register`, `GET /conflicts`, `GET /unsettled` | staff | Records as they're reported, beside what each system said and any ruling. For another page, pass the reply's `next` as `cursor`. `limit` is 200, and at most 1,000 |
 | `POST /rulings` | staff | Gives records a ruling, in place of any earlier one, and answers with those `records` |
@@ -163,6 +167,10 @@ Proved, for all inputs:
 - **Lapsing.** An upload makes, removes and rewords no ruling, and revives none. It makes one lapse
   just when a system's status or arrival changes or is new, and the merge then differs from the
   ruling. Dropping an excuse's early time isn't such a change.
+- **The lapsed records** in an upload's reply are just those whose rulings stood before it and have
+  now lapsed, once each and sorted by date, student and period, or the first 100 of them. `lapsed` is
+  their full number. A reply that's made for someone who isn't staff has no `reason`. Telling staff
+  from a key, the records' other fields, and that `GET /register` sorts alike are only tested.
 - **What's reported** is the ruling while it stands, and otherwise the merge. Whatever the order of
   rulings and uploads, nobody whose record in either system is an excuse is reported absent, and two
   late times give the earlier one. A record whose ruling has lapsed counts as unsettled. That the
@@ -186,11 +194,11 @@ record are checked at each write too.
 Only tested:
 
 - What joins the proved parts: taking the two files from the form, handing all their rows to the
-  merge, reading a ruling from its request, and sending the merged file. The whole server is compared
-  with a plain model, over series of uploads, rulings, withdrawals, schedule changes, deleted days and
-  power cuts.
+  merge, handing its lapsed records to the reply, reading a ruling from its request, and sending the
+  merged file. The whole server is compared with a plain model, over series of uploads, rulings,
+  withdrawals, schedule changes, deleted days and power cuts.
 - Which records count as conflicts and which of those need a person, the three lists, finding one
-  student's records, the counts in an upload's reply, and the order of a ruling's refusals.
+  student's records, the other counts in an upload's reply, and the order of a ruling's refusals.
 - Which line a bad byte is blamed on, and which day a refused change of schedule names.
 - That an upload, a ruling or a withdrawal is saved whole or not at all through crashes and disk
   faults, and is never lost once it's acknowledged. Also uploads that race with each other, a ruling,
