@@ -137,55 +137,58 @@ students. Past that it gets 422, so ask for fewer days.
 
 ## What's proved, and what's tested
 
-The proofs are about calls that return, and take the store library's word for how its tables behave.
+The proofs cover the steps below, for all inputs. They share these gaps:
 
-Proved, for all inputs:
+- The code that takes a request apart and passes it from step to step is only tested. So is what the
+  three lists show.
+- They take the store library's word for how its tables behave, and don't promise that a request
+  finishes, or fits the limits on size.
+- They don't mend what an earlier release saved. A record may still have an excuse's early time, or
+  be under an id with a no-break space at its end. No upload or ruling can reach that second kind, so
+  the student can be in the merged file twice until the day is deleted.
 
-- **Reading an export.** Unless it reports a problem, it gives one row for each line below the
-  header that isn't blank, with that line's student, date, period and status, and its arrival if
-  that's written as HH:MM. An absent row has no arrival. Every kind of space is taken off a cell's two
-  ends, and nothing else is, so ids that differ in any other way stay different. As in any CSV, lines
-  that are inside quotes are part of a cell, and aren't rows. Which files have problems, and other
-  forms of time, are only tested.
-- **Accepting rows.** An upload's rows are refused just when one has no period in its day's schedule,
-  or is late before that period starts. That leaves out the limits on size. A refused upload changes
-  nothing.
-- **Merging.** Each student-period in an accepted upload is stored once, and no other record changes.
-  Its merge is just what the precedence makes of its rows, along with the earlier record of a system
-  that sent none. So with one row in each file, excused and absent give excused, late and excused
-  give late, and two late times give the earlier one. The merge's status is always one that those
-  rows or that earlier record gave, and isn't absent if a row of that upload says otherwise. A later
-  upload can still replace its own system's excuse with an absence.
-- **Swapping the files,** even with their rows reordered or repeated, doesn't change whether the rows
-  are accepted. It changes no merge or conflict, for a student-period that's new or is in
-  both files. For one that's already stored and is now in only one file, the earlier uploads have to
-  have been swapped too, since a file replaces its own system's record.
-- **Making and withdrawing rulings.** A ruling is refused just when a record is missing, or for one
-  of the three causes of a 409. A withdrawal is refused just when a record has no ruling. If either is
-  refused, nothing changes. Otherwise each named record has the new ruling, or none, and its systems'
-  records and every other record are as they were.
-- **Lapsing.** An upload makes, removes and rewords no ruling, and revives none. It makes one lapse
-  just when a system's status or arrival changes or is new, and the merge then differs from the
-  ruling. Dropping an excuse's early time isn't such a change.
-- **The lapsed records** in an upload's reply are just those whose rulings stood before it and have
-  now lapsed, once each and sorted by date, student and period, or the first 100 of them. `lapsed` is
-  their full number. A reply that's made for someone who isn't staff has no `reason`. Telling staff
-  from a key, the records' other fields, and that `GET /register` sorts alike are only tested.
+Proved:
+
+- **Reading an export.** If a file is accepted, each line below the header that isn't blank becomes
+  one row, with that line's student, date, period and status. It has the line's arrival too, unless
+  the status is absent. Only the spaces at a cell's ends are taken off, so ids that differ in any
+  other way stay different. As in any CSV, a line that's inside quotes is part of a cell, and isn't a
+  row. Which files are accepted, and times that aren't written as HH:MM, are only tested.
+- **Accepting rows.** Once its files are read, an upload is refused just when a row's period isn't in
+  its day's schedule, or a late row's arrival is before the period's start. Then nothing changes.
+- **Merging.** Each student-period in an upload is stored once, and no other record changes. Its rows
+  are merged by the precedence. If one system sent no row, its earlier record counts instead. So with
+  one row in each file, excused and absent give excused, late and excused give late, and two late
+  times give the earlier one. The merge never has a status that neither system gave, and isn't absent
+  if a row of that upload says otherwise. A later upload can still replace its own system's excuse
+  with an absence.
+- **Swapping the two files,** even with their rows reordered or repeated, doesn't change whether the
+  rows are accepted. Nor does it change the merge or the conflict of a student-period that's new, or
+  is in both files. But each file replaces its own system's record, so a swap can change a stored
+  record that's in only one file, and can make a ruling lapse.
+- **Making and withdrawing rulings.** A ruling whose fields are valid is refused just when a record is
+  missing, or for one of the three causes of a 409 above. A withdrawal is refused just when a record
+  has no ruling. A refusal changes nothing. Otherwise each named record gets or loses its ruling, and
+  nothing else changes.
+- **Lapsing.** All that an upload can do to a ruling is to make it lapse. That happens just when a
+  system's status or arrival changes or is new, and the merge then differs from the ruling. Dropping
+  an excuse's early time doesn't count as a change.
+- **An upload's `lapsed_records`** are just the records whose rulings it made lapse, once each and
+  sorted by date, student and period, or the first 100 of them. `lapsed` is their full number. Their
+  reasons are left out whenever the server takes the caller for a key. Telling a key from staff is
+  only tested, as are the records' other fields, and that `GET /register` has the same order.
 - **What's reported** is the ruling while it stands, and otherwise the merge. Whatever the order of
-  rulings and uploads, nobody whose record in either system is an excuse is reported absent, and two
-  late times give the earlier one. A record whose ruling has lapsed counts as unsettled. That the
-  list then shows it is only tested.
-- **Late minutes** are the reported arrival minus the period's start, and are never negative. That
-  start is the one in the schedule that's in force on the record's day. It's so of a new server, and
-  every route keeps it so. Nothing checks it of data that was put there some other way.
-- **The merged file** reads back as the header and exactly one line for each record of the days that
-  were asked for, which is every day if none are given. Each line has that record's student, date,
-  period, reported status and arrival, and late minutes, once any `'` that guards a formula is taken
-  off. It has nothing else, so no reason. The order of the lines, and that only a file that's too
-  large is refused, are only tested.
+  rulings and uploads, nobody is reported absent while either system's record is an excuse, and two
+  late times give the earlier one. A record whose ruling has lapsed counts as unsettled.
+- **Late minutes** are the reported arrival minus the period's start, and are never negative. For any
+  record that was saved through these routes, the start is the one in that day's schedule.
+- **The merged file** has the header, exactly one line for each record of the days that were asked
+  for, and nothing else, so no reason. With no dates, it has every day. Each line has that record's
+  student, date, period, reported status and arrival, and late minutes, apart from any `'` that's added
+  to guard a formula. The order of the lines, and that only a file that's too large is refused, are
+  only tested.
 - **Routes.** Each one but `POST /login` and `GET /healthz` is declared to need a session or a key.
-  None moves or drops a period on a day that has records, or removes a record for anyone but the
-  admin.
+  None moves or drops a period on a day that has records, or removes a record for anyone but an admin.
 
 Checked as it runs: each stored record is the merge of its two systems' records, a day has at most
 100,000 records, and there are at most 5,000 schedules. The rules on moving a period and removing a
@@ -194,9 +197,9 @@ record are checked at each write too.
 Only tested:
 
 - What joins the proved parts: taking the two files from the form, handing all their rows to the
-  merge, handing its lapsed records to the reply, reading a ruling from its request, and sending the
-  merged file. The whole server is compared with a plain model, over series of uploads, rulings,
-  withdrawals, schedule changes, deleted days and power cuts.
+  merge, handing its lapsed records to the reply, reading a ruling or a schedule from its request, and
+  sending the merged file. The whole server is compared with a plain model, over series of uploads,
+  rulings, withdrawals, schedule changes, deleted days and power cuts.
 - Which records count as conflicts and which of those need a person, the three lists, finding one
   student's records, the other counts in an upload's reply, and the order of a ruling's refusals.
 - Which line a bad byte is blamed on, and which day a refused change of schedule names.
