@@ -1239,6 +1239,59 @@ test "a day that was merged under the wrong schedule can be deleted and done aga
   })
 }
 
+// Queries and bodies that a route doesn't take
+
+// The usual schedule is entered again on the 4th, so that one is free to be deleted.
+fn school_with_a_ruling() -> TestClient {
+  admin = open_school()
+  expect set_schedule(admin, "2027-01-04", usual_periods).status() == 200
+  expect upload(admin, first_period(["s1,absent,", "s2,absent,"]), "").status() == 200
+  expect rule(admin, "s2", "1", "excused").status() == 200
+  admin
+}
+
+// Sends a good upload, in which s3 is absent, to this address.
+fn upload_to(client: TestClient, target: Str) -> Reply {
+  form = multipart.encode([
+    :file("class_register", "export.csv", "text/csv", header + first_period(["s3,absent,"])),
+    :file("front_desk", "export.csv", "text/csv", header),
+  ])
+  client.with_header("content-type", form.content_type).call_with_bytes("POST", target, form.body)
+}
+
+test "a try at deleting one student or one period, or at a dry run, changes nothing" {
+  with_server(() => {
+    admin = school_with_a_ruling()
+    expect admin.delete("/register/2027-01-07?student=s1").status() == 400
+    expect admin.call("DELETE", "/register/2027-01-07", `{"student": "s1"}`).status() == 400
+    expect admin.delete("/schedules/2027-01-04?period=2").status() == 400
+    expect upload_to(admin, "/uploads?dry_run=1").status() == 400
+    expect merged_rows(admin) == first_period(["s1,absent,,", "s2,excused,,"])
+    expect admin.get("/schedules").int_at("schedules.size") == 2
+  })
+}
+
+test "a misspelled or unknown filter is refused, and doesn't give everything" {
+  with_server(() => {
+    admin = school_with_a_ruling()
+    for target in [
+      "/register.csv?student=s1",
+      "/register.csv?form=2027-01-08",
+      "/register.csv?From=2027-01-08",
+      "/register?studnet=s1",
+      "/unsettled?date=2027-01-07",
+    ] {
+      expect admin.get(target).status() == 400
+      expect anonymous().get(target).status() == 401
+    }
+
+    expect records_in(admin.get("/register?student=s1&from=2027-01-07&to=2027-01-07&limit=5"))
+      == ["s1 1 absent null"]
+    expect anonymous().get("/healthz?x=1").status() == 200
+    expect admin.delete("/register/2027-01-07").status() == 204
+  })
+}
+
 // The whole server against a plain model. This covers what lies between the proved parts: the
 // form, the routes, the indexes and the disk.
 
