@@ -442,6 +442,7 @@ test "the merged file quotes commas, keeps leading zeros and defuses formulas" {
 // Changing a schedule
 
 const delayed_periods = `[{"name":"1","start":"08:10"},{"name":"2","start":"09:10"}]`
+const longer_day: Text = usual_periods.replace("]", `,{"name":"3","start":"10:00"}]`)
 
 test "each day's late minutes come from the schedule in force on that day" {
   with_server(() => {
@@ -466,7 +467,6 @@ test "a period can't be moved or dropped on a day that has records" {
     expect admin.delete("/schedules/2027-01-01").status() == 409
 
     // A period can be added, and the days before and after can change.
-    longer_day = usual_periods.replace("]", `,{"name":"3","start":"10:00"}]`)
     expect set_schedule(admin, "2027-01-07", longer_day).status() == 200
     expect set_schedule(admin, "2027-01-06", delayed_periods).status() == 200
     expect set_schedule(admin, "2027-01-08", delayed_periods).status() == 200
@@ -1289,6 +1289,90 @@ test "a misspelled or unknown filter is refused, and doesn't give everything" {
       == ["s1 1 absent null"]
     expect anonymous().get("/healthz?x=1").status() == 200
     expect admin.delete("/register/2027-01-07").status() == 204
+  })
+}
+
+// Sends a request that the route would carry out, but for its query.
+fn call_with_query(client: TestClient, method: Str, pattern: Str, query: Str) -> Reply {
+  target = "{pattern.replace(":date", "2027-01-07").replace(":from", "2027-01-04")}?{query}"
+  match (method, pattern) {
+    ("POST", "/uploads") => upload_to(client, target)
+    ("POST", "/rulings") => {
+      client.post(target, about("s1", "1", 7).put("status", "late").put("reason", "Bus").finish())
+    }
+    ("POST", "/rulings/withdraw") => client.post(target, about("s2", "1", 7).finish())
+    ("PUT", _) => client.put(target, "\{\"periods\":{longer_day}}")
+    else => client.call(method, target, "")
+  }
+}
+
+table names_taken_by(pattern: Str) -> Str {
+  "/register.csv"                             => "from to"
+  "/register" or "/conflicts" or "/unsettled" => "from to student cursor limit"
+  else                                        => ""
+}
+
+// Every route but those for accounts, keys and health, including any that's added later.
+fn attendance_routes() -> List<(Text, Text)> {
+  others = ["/login", "/logout", "/password", "/staff", "/keys", "/healthz"]
+  routes = served_routes().filter(((_, pattern)) => not others.any(it => pattern.starts_with(it)))
+  expect routes.size >= 11
+  routes
+}
+
+fn all_that_is_stored(admin: TestClient) -> Text {
+  admin.get("/register").body + admin.get("/schedules").body
+}
+
+test "each route refuses every query name that it doesn't take, and changes nothing" {
+  known = ["from=2027-01-07", "to=2027-01-07", "student=s1", "cursor=", "limit=5"]
+  odd = ["date=2027-01-07", "x", "x=", "=1", "From=2027-01-07", "to+=", "to[]=", "%ff=1", "%=1"]
+  with_server(() => {
+    admin = school_with_a_ruling()
+    before = all_that_is_stored(admin)
+    for (method, pattern) in attendance_routes() {
+      taken = known.filter(pair => names_taken_by(pattern).words().has(pair.cut('=').0)).join("&")
+      for pair in known[..] + odd[..] {
+        if taken.split('&').has(pair) { continue }
+        for query in ["{pair}", "{taken}&{pair}", "{pair}&{taken}"] {
+          expect call_with_query(admin, method, pattern, query).status() == 400
+        }
+      }
+
+      expect call_with_query(anonymous(), method, pattern, "x=1").status() == 401
+      expect all_that_is_stored(admin) == before
+    }
+  })
+}
+
+test "each route is carried out with the query names that it takes, however they're spelled" {
+  at = each(0..11)
+  with_server(() => {
+    admin = school_with_a_ruling()
+    (method, pattern) = attendance_routes()[at]
+    query = ["%66rom=2027-01-07", "to=2027-01-07", "student=s1", "cursor", "limit=5"].first_items(
+      names_taken_by(pattern).words().count()
+    )
+    expect call_with_query(admin, method, pattern, "&{query.join("&")}").status() is 200 | 204
+  })
+}
+
+test "each delete refuses any body, and changes nothing" {
+  with_server(() => {
+    admin = school_with_a_ruling()
+    before = all_that_is_stored(admin)
+    for (method, pattern) in attendance_routes() {
+      if method != "DELETE" { continue }
+      for path in fill_in_path(pattern, ["2027-01-04", "2027-01-07"]) {
+        for body in ["\{}", "null", " ", "student=s1"] {
+          expect admin.call(method, path, body).status() == 400
+          expect admin.call(method, path, body, :form).status() == 400
+          expect anonymous().call(method, path, body).status() == 401
+        }
+      }
+    }
+
+    expect all_that_is_stored(admin) == before
   })
 }
 
