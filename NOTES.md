@@ -27,6 +27,7 @@
 13. Only signed-in staff ever see a ruling's reason. It's never in the merged file or the log.
 14. An upload's `lapsed_records` has just the records whose rulings that upload made lapse, once each
     and in the register's order, or the first 100 of them.
+15. A request that's refused for its query or its body changes nothing.
 
 ## Other rules
 - Unless a ruling says so, a student whom either system saw is never reported as away, and an excuse
@@ -80,6 +81,9 @@
 - A ruling's reason is kept as it was sent, with any spaces around it.
 - In a ruling or a withdrawal, an id or a period that's blank or too long gets 400, and a repeated
   period counts toward the 100. As a list's `student`, such an id gives an empty list, even `student=`.
+- A query name that a route doesn't take gets 400 even if it has no value, and its case matters. That
+  comes after 401, 403, a path that can't be read (404) and a body that's over the route's limit (413).
+  A delete with `Content-Length: 0` has no body, but a chunked one has, even if it's empty.
 - Any member can replace or withdraw any other's ruling, and no history of rulings is kept.
 - Records are in order of date, student and period, and the last two are sorted as text.
 - The merged file is made for spreadsheets. It begins with a byte-order mark, and a cell that could

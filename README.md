@@ -116,6 +116,10 @@ An admin can remove any earlier admin, but gets 403 for themselves or a later on
 The merged file and the three lists take `from` and `to` dates, which are optional and inclusive. The
 lists also take a `student`, and then give only that student's records.
 
+The routes for uploads, the merged file, the lists, rulings, days and schedules answer 400 to any query
+name that they don't take, and do nothing. So does deleting a day or a schedule if the request has a
+body. There's no way to delete one student's records.
+
 An export is UTF-8 CSV with the columns `student`, `date`, `period`, `status` and `arrival` (or
 `arrival time`), in any order. Dates look like 2027-01-07, and times are on the 24-hour clock. A file
 can have 50,000 rows, and an upload 20 MiB. A day can have 100,000 records, and an upload that would
@@ -206,6 +210,7 @@ Only tested:
 - That an upload, a ruling or a withdrawal is saved whole or not at all through crashes and disk
   faults, and is never lost once it's acknowledged. Also uploads that race with each other, a ruling,
   a new schedule or a delete.
+- That a query name or a body that a route doesn't take is refused, and changes nothing.
 - That a reason is never logged, and that no reply to a key or a stranger depends on one.
 - Signing in, which staff and keys may use each route, and that no reply to a stranger, a removed
   member or a revoked key depends on what was uploaded.

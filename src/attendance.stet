@@ -15,6 +15,7 @@ import ./mark { Mark, Status }
 import ./ruling { Reason, Ruling }
 import ./spaces
 import ./state { database, Slot, State, StudentId }
+import ./strict
 import ./student_records
 import ./upload
 
@@ -92,6 +93,7 @@ fn upload_view(state: State, summary: upload.Summary, is_for_staff: Bool) -> Upl
 }
 
 fn receive(caller: SignedIn<Text>, request: Request, form: multipart.Form) -> Response {
+  strict.check_query(request, [])
   contents = request.compute(() => {
     // A third file would be silently left out of the register.
     error.check(form.files.size <= 2, "the form can have only two files")
@@ -117,6 +119,8 @@ fn receive(caller: SignedIn<Text>, request: Request, form: multipart.Form) -> Re
 
 // An upload never removes a record, so this is the way to undo a wrong student, date or schedule.
 fn delete_day(admin: Admin, request: Request, date: Date) -> Response {
+  strict.check_query(request, [])
+  strict.check_no_body(request)
   database.write(request, admin, (state, _) => {
     if state.register.remove_range(:under(date)).is_empty() { fail error.not_found() }
     http.empty(204)
@@ -237,6 +241,7 @@ fn Listing.reply(
   filter: Filter,
   paging: Paging,
 ) -> RecordsView {
+  strict.check_query(request, ["from", "to", "student", "cursor", "limit"])
   days.check()
   database.read(request, state => {
     asked = filter.student else {

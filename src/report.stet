@@ -13,6 +13,7 @@ import ./entry { Entry }
 import ./keys
 import ./mark { Mark }
 import ./state { database, Slot, State, walks_compare_dates }
+import ./strict
 
 // The file is built in memory. A year of 2,000 students with eight periods a day is about 85 MB.
 const max_file_bytes = 128 << 20
@@ -120,6 +121,7 @@ fn sheet_of(state: State, days: Days, max_bytes: Int) -> csv.Writer {
 }
 
 fn download(_: SignedIn<Text>, request: Request, days: Days) -> Response {
+  strict.check_query(request, ["from", "to"])
   days.check()
   database.read(request, state => {
     sheets.download("attendance.csv", sheet_of(state, days, max_file_bytes))

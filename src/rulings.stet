@@ -12,6 +12,7 @@ import ./ruling { Reason, Ruling }
 import ./settle
 import ./spaces
 import ./state { database, PeriodName, Slot, StudentId }
+import ./strict
 
 pub fn add_routes(edit router: http.Router<Text>) {
   router.write("POST /rulings", make)
@@ -72,6 +73,7 @@ fn refuse(refused: settle.Refused) -> Response {
 }
 
 fn make(caller: SignedIn<Text>, request: Request, new: NewRuling) -> Response {
+  strict.check_query(request, [])
   slots = slots_named(new.student, new.date, new.periods)
   mark = new.mark()
   database.write(request, caller, (state, tx) => {
@@ -89,6 +91,7 @@ fn make(caller: SignedIn<Text>, request: Request, new: NewRuling) -> Response {
 data Withdrawal is Json { student: Text, date: Date, periods: Periods }
 
 fn withdraw(caller: SignedIn<Text>, request: Request, withdrawal: Withdrawal) -> Response {
+  strict.check_query(request, [])
   slots = slots_named(withdrawal.student, withdrawal.date, withdrawal.periods)
   database.write(request, caller, (state, _) => {
     settle.withdraw(edit state, slots)

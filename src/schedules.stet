@@ -7,6 +7,7 @@ import server/verbs { Verbs }
 import ./clock { Minute }
 import ./spaces
 import ./state { database, PeriodName, Schedule }
+import ./strict
 
 pub fn add_routes(edit router: http.Router<Text>) {
   router.read("GET /schedules", list)
@@ -39,6 +40,7 @@ fn NewSchedule.to_schedule(self) -> Schedule {
 }
 
 fn list(_: SignedIn<Text>, request: Request) -> SchedulesView {
+  strict.check_query(request, [])
   database.read(request, state => {
     SchedulesView { schedules: state.schedules.all().map(row => view(row.key(), row.value())) }
   })
@@ -46,6 +48,7 @@ fn list(_: SignedIn<Text>, request: Request) -> SchedulesView {
 
 // This and `delete` get 409 if they would move a recorded period.
 fn set(caller: SignedIn<Text>, request: Request, from: Date, new: NewSchedule) -> Response {
+  strict.check_query(request, [])
   schedule = new.to_schedule()
   database.write(request, caller, (state, _) => {
     state.change_schedule(from, schedule)
@@ -54,6 +57,8 @@ fn set(caller: SignedIn<Text>, request: Request, from: Date, new: NewSchedule) -
 }
 
 fn delete(caller: SignedIn<Text>, request: Request, from: Date) -> Response {
+  strict.check_query(request, [])
+  strict.check_no_body(request)
   database.write(request, caller, (state, _) => {
     _ = error.found(state.schedules.get(from))
     state.change_schedule(from, none)
