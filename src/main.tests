@@ -194,6 +194,42 @@ test "a file that isn't UTF-8 is refused, and the line with the bad byte is name
   })
 }
 
+test "two ditto marks refuse the upload, and don't lose the row between them" {
+  is_note_first = each(false, true)
+  lines = [
+    ("student,date,period,status,arrival", "note"),
+    ("s1,2027-01-07,1,excused,", "dentist"),
+    ("s2,2027-01-07,1,excused,", `"`),
+    ("s3,2027-01-07,1,excused,", `"`),
+    ("s4,2027-01-07,1,excused,", "ill"),
+  ].map(((cells, note)) => if is_note_first { "{note},{cells}\n" } else { "{cells},{note}\n" })
+  teachers = header + first_period(["s1,absent,", "s2,absent,", "s3,absent,", "s4,absent,"])
+  with_server(() => {
+    admin = open_school()
+    refusal = send_files(admin, [("class_register", teachers), ("front_desk", lines.join(""))])
+    expect refusal.status() == 422 and refusal.int_at("problems.size") == 1
+    expect refusal.text_at("problems.0.file") == "front_desk"
+    expect refusal.int_at("problems.0.line") == 3
+    expect refusal.text_at("problems.0.message").contains("stray quote")
+    expect merged_rows(admin) == ""
+  })
+}
+
+test "a real note can have several lines, or a date and a status" {
+  desk = """
+    student,date,period,status,arrival,note
+    s1,2027-01-07,1,excused,,"Rang at 8, unwell,
+    back on 2027-01-11, excused"
+    s2,2027-01-07,1,excused,,"2027-01-07,excused"
+    """
+  with_server(() => {
+    admin = open_school()
+    expect send_files(admin, [("class_register", header), ("front_desk", desk)]).int_at("records")
+      == 2
+    expect merged_rows(admin) == first_period(["s1,excused,,", "s2,excused,,"])
+  })
+}
+
 test "an upload needs exactly the two files" {
   with_server(() => {
     admin = open_school()
