@@ -177,3 +177,68 @@ test "a line is never dropped without a problem" (cells: List<(u8, Text)>) {
   expect contents.rows.size + contents.problems.size == cells.size
     or contents.problems.size == max_problems
 }
+
+// The harm: a file is accepted, but a line that its author meant as a row isn't one.
+test "wherever two stray quotes are, every row is read or the file is refused" {
+  (note_at, line_end) = (each(0..=5), each("\n", "\r\n"))
+  var lines: List<List<Text>> = [
+    ["student", "date", "period", "status", "arrival"],
+    ["s1", "2027-01-07", "1", "excused", ""],
+    ["s2", "\u{a0}2027-01-07 ", "1", " Late\u{200b}", "08:05"],
+    ["s3", "2027-01-07", "1", "ABSENT", ""],
+  ]
+  for edit cells in lines { cells.insert(note_at, "note") }
+
+  // Each quote takes a cell's place, as a ditto mark does, or is at its start or its end.
+  for first in 0..24 {
+    for second in first + 1..24 {
+      for is_ditto in [true, false] {
+        var marked = copy lines
+        marked[first / 6][first % 6] = "\"{if is_ditto { "" } else { lines[first / 6][first % 6] }}"
+        marked[second / 6][second % 6] =
+          "{if is_ditto { "" } else { lines[second / 6][second % 6] }}\""
+        contents = read(:front_desk, marked.map(cells => cells.join(",")).join(line_end))
+        expect contents.rows.size == 3 or not contents.problems.is_empty()
+      }
+    }
+  }
+}
+
+type Piece = date | padded_date | no_such_date | date_in_words | status | padded_status | words
+
+table Piece.text(self) -> Str {
+  :date          => "2027-01-11"
+  :padded_date   => " 2027-01-11\u{a0}"
+  :no_such_date  => "2027-02-30"
+  :date_in_words => "back on 2027-01-11"
+  :status        => "present"
+  :padded_status => "\u{200b}Excused "
+  :words         => "late bus"
+}
+
+test "a note is a problem just if it has several lines, a date and a status" {
+  pieces = [each(Piece.all), each(Piece.all), each(Piece.all)]
+  for first_cut in [",", "\n", "\r\n"] {
+    for second_cut in [",", "\n"] {
+      note = "{pieces[0].text()}{first_cut}{pieces[1].text()}{second_cut}{pieces[2].text()}"
+      row = "s1,2027-01-07,1,excused,,\"{note}\",\"{note}\""
+      is_problem = (first_cut != "," or second_cut != ",")
+        and pieces.any(piece => piece is :date | :padded_date)
+        and pieces.any(piece => piece is :status | :padded_status)
+      problems = problems_in("{header.trim()},note,more\n\n{row}")
+      expect problems.size == if is_problem { 1 } else { 0 }
+      expect problems.all(it => it.starts_with("3: ") and it.contains("stray quote"))
+    }
+  }
+}
+
+// The quote is the likelier cause, even where the row is wrong in another way too.
+test "a stray quote is named in a header, an id or a row of the wrong width" {
+  (text, line) = each(
+    ("{header.trim()},\"\ns1,2027-01-07,1,excused,,\"\n", 1),
+    ("{header}\",2027-01-07,1,excused,\n\",2027-01-07,1,absent,\n", 2),
+    ("{header}s1,2027-01-07,1,absent,\"\ns2,2027-01-07,1,excused,,\",x\n", 2),
+  )
+  [problem] = problems_in(text) else panic("there isn't just one problem")
+  expect problem.starts_with("{line}: ") and problem.contains("stray quote")
+}
