@@ -49,8 +49,8 @@
   third export, such as curl's `-F annex=<file`.
 - A file that isn't UTF-8 gets one problem, which names the line that has its first bad byte.
 - Blank rows are skipped, even above the header. Any other row has to have as many cells as the header.
-- A cell in quotes may run over several lines. So a ditto mark (`"`) in two rows' notes makes the
-  second row, and any between, part of the first one's note. They're left out with no warning.
+- README.md's limit on a cell of several lines holds in every column, and in the header. A row gets
+  one problem for it, in place of any other. A line ends at LF or CR LF, and not at a CR alone.
 - The earliest arrival in either system is kept, whatever its row's status. An absent row's time isn't
   an arrival, and nor is an excused row's that's before the period's start, so both are dropped. A
   present row's time before the start makes a late student present.

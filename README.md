@@ -131,6 +131,11 @@ students. Past that it gets 422, so ask for fewer days.
 - **An old export that's sent again can undo its own system's excuse,** with no warning. A system's
   newest record replaces its older one, since that's how a correction goes through. An old export,
   or two files sent the wrong way round, can also make rulings lapse, and those have to be made again.
+- **A note of several lines can be taken for a stray quote.** Two ditto marks (`"`) would make one
+  cell of the rows between them. So a cell is a problem if it runs over several lines and, cut at its
+  commas and line ends, has one piece that reads as a date and another that reads as a status. The
+  upload gets 422, with the line where that row begins. If the note is real, reword it or put it on
+  one line.
 - **A present row's time is believed,** even if it's 00:00 or on the 12-hour clock. So `present,1:20`
   cancels the other system's `late,13:20`. That's listed as a conflict.
 - **Ids that only look alike are different students.** `Zoë` is two students if one system writes its
@@ -157,7 +162,8 @@ Proved:
   one row, with that line's student, date, period and status. It has the line's arrival too, unless
   the status is absent. Only the spaces at a cell's ends are taken off, so ids that differ in any
   other way stay different. As in any CSV, a line that's inside quotes is part of a cell, and isn't a
-  row. Which files are accepted, and times that aren't written as HH:MM, are only tested.
+  row. Which files are accepted, including that stray quotes can't hide a row, is only tested. So are
+  times that aren't written as HH:MM.
 - **Accepting rows.** Once its files are read, an upload is refused just when a row's period isn't in
   its day's schedule, or a late row's arrival is before the period's start. Then nothing changes.
 - **Merging.** Each student-period in an upload is stored once, and no other record changes. Its rows

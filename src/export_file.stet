@@ -180,6 +180,7 @@ spec fn Layout.describes(self, header: [Text]) -> Bool {
 fn layout_of(header: [Text]) -> Layout {
   claim if succeeds { result.describes(header) }
 
+  check_quotes(header)
   Layout {
     student: find_column(header, "student"),
     date: find_column(header, "date"),
@@ -209,6 +210,7 @@ fn read_row(source: Source, line: Int, cells: [Text], layout: Layout) -> Row {
     }
   }
 
+  check_quotes(cells)
   if cells.size != layout.width {
     fail BadRow { message: "a row has a different number of cells than the header" }
   }
@@ -223,12 +225,35 @@ fn read_row(source: Source, line: Int, cells: [Text], layout: Layout) -> Row {
   Row { source, line, slot: (date, student, period), mark }
 }
 
+fn check_quotes(cells: [Text]) {
+  if cells.any(cell => seems_to_hold_a_row(cell)) {
+    fail BadRow {
+      message: "a cell runs over several lines and seems to hold a row, so look for a stray quote",
+    }
+  }
+}
+
+// Two ditto marks (") make one cell of all that lies between them. A real note can have several
+// lines too, but seldom a date and a status that each stand alone.
+fn seems_to_hold_a_row(cell: Str) -> Bool {
+  cell.has('\n')
+    and has_piece(cell, piece => Date.parse(piece) is not none)
+    and has_piece(cell, piece => status_named(piece) is not none)
+}
+
+// A cell can have millions of pieces, so this makes no list of them.
+fn has_piece(cell: Str, is_wanted: fn(Str) -> Bool) -> Bool {
+  cell.split('\n').any(line => line.split(',').any(piece => is_wanted(spaces.trim(piece))))
+}
+
+fn status_named(cell: Str) -> Status? { Status.from_name(cell.lower_ascii()) }
+
 fn read_mark(status_cell: Str, arrival_cell: Str) -> Mark {
   claim if succeeds {
     status_cell.lower_ascii() == result.status.name and has_arrival(result, arrival_cell)
   }
 
-  status = Status.from_name(status_cell.lower_ascii())
+  status = status_named(status_cell)
     else fail BadRow { message: "the status has to be present, late, absent or excused" }
 
   // An absent student never arrived, so a time there can only be a placeholder, such as 00:00.
