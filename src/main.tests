@@ -906,6 +906,42 @@ test "a ruling that races with an excuse is refused or lapses, and the student i
   })
 }
 
+test "an excuse beside another row of its file stops a ruling of absent, until it's corrected" {
+  teachers = first_period(["s1,absent,", "s2,absent,"])
+  desk = first_period(["s1,excused,", "s1,present,", "s2,late,08:20", "s2,excused,"])
+  with_server(() => {
+    admin = open_school()
+    expect upload(admin, teachers, desk).status() == 200
+    for round in 0..3 {
+      if round == 1 { start([]) }
+      if round == 2 { expect upload(admin, teachers, "").status() == 200 }
+      expect merged_rows(admin) == first_period(["s1,present,,", "s2,late,08:20,20"])
+      for student in ["s1", "s2"] {
+        expect is_blocked_by(rule(admin, student, "1", "absent"), "a system excuses")
+      }
+    }
+
+    expect rule(admin, "s1", "1", "excused").status() == 200
+    expect upload(admin, "", first_period(["s2,late,08:20"])).status() == 200
+    expect rule(admin, "s2", "1", "absent").status() == 200
+  })
+}
+
+test "an excuse beside another row of its file makes a ruling of absent lapse, and no other" {
+  with_server(() => {
+    admin = open_school()
+    teachers = first_period(["s1,absent,", "s2,absent,"])
+    expect upload(admin, teachers, first_period(["s1,present,", "s2,present,"])).status() == 200
+    expect rule(admin, "s1", "1", "absent").status() == 200
+    expect rule(admin, "s2", "1", "excused").status() == 200
+    reply =
+      upload(admin, "", first_period(["s1,present,", "s1,excused,", "s2,present,", "s2,excused,"]))
+    expect reply.int_at("lapsed") == 1 and lapsed_in(reply) == ["s1 1 present null"]
+    expect records_in(admin.get("/unsettled")) == ["s1 1 present null"]
+    expect merged_rows(admin) == first_period(["s1,present,,", "s2,excused,,"])
+  })
+}
+
 test "a reason is never logged, whatever becomes of its ruling" {
   with_server(() => {
     Office { admin, ann, script, .. } = office_with_disputes()
