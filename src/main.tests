@@ -1546,20 +1546,36 @@ fn compare_with_model(actions: [Action]) {
 test "the server agrees with a plain model" (actions: Actions) { compare_with_model(actions) }
 
 // Above, a ruling seldom meets a later upload of its own record. Here there's only one record.
-type Step = upload(Said?, Said?) | rule(Said) | withdraw
+type Sayings = List<Said> where it.size <= 3
+type Step = upload(Sayings, Sayings) | rule(Said) | withdraw
 type Steps = List<Step> where it.size <= 20
 
 fn line_of(said: Said) -> Line { Line { pupil: :bo, day: 1, said } }
 
 test "one record's rulings and uploads agree with the model, in any order" (steps: Steps) {
   compare_with_model(steps.map(step => match step {
-    :upload(teacher, desk) => Action.upload(
-      if teacher is some(said) { [line_of(said)] } else { [] },
-      if desk is some(said) { [line_of(said)] } else { [] },
-    )
+    :upload(teacher, desk) => Action.upload(teacher.map(line_of), desk.map(line_of))
     :rule(said) => Action.rule(line_of(said))
     :withdraw => Action.withdraw(1, :bo)
   }))
+}
+
+// Each system's rows are replaced in turn, with a try at ruling absent before and after.
+test "whichever row is beside an excuse, rulings of absent agree with the model" {
+  set_time_limit(120s)
+  pair: Lines = [line_of(each(Said.all)), line_of(each(Said.excused, Said.excused_at_1))]
+  (other, absent) = (pair[0], Action.rule(line_of(:absent)))
+  compare_with_model([
+    :upload([other], []),
+    absent,
+    :upload(pair, []),
+    absent,
+    :upload([], pair.reversed()),
+    :upload([other], []),
+    absent,
+    :upload([], [other]),
+    absent,
+  ])
 }
 
 // Every route

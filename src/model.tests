@@ -59,7 +59,8 @@ pub fn Model.upload(edit self, teachers: [Line], desk: [Line]) -> Int {
   for ruling in before.standing {
     (day, pupil) = (ruling.day, ruling.pupil)
     is_caught_up = @shown(@teachers + @desk, day, pupil) == ruling.said.shown()
-    if @systems(day, pupil) != before.systems(day, pupil) and not is_caught_up {
+    is_overtaken = @systems(day, pupil) != before.systems(day, pupil) and not is_caught_up
+    if is_overtaken or (ruling.said is :absent and @is_excused(day, pupil)) {
       @standing.retain(line => line != ruling)
       @lapsed.push(ruling)
     }
@@ -68,12 +69,17 @@ pub fn Model.upload(edit self, teachers: [Line], desk: [Line]) -> Int {
   200
 }
 
+// Whether either system's newest lines include an excuse.
+fn Model.is_excused(self, day: Day, pupil: Pupil) -> Bool {
+  lines_for(@teachers + @desk, day, pupil).any(line => line.said.status() == "excused")
+}
+
 pub fn Model.rule(edit self, ruling: Line) -> Int {
   Line { pupil, day, said } = ruling
   if said is :early | :excused_at_1 { return 400 }
   statuses = @statuses(day, pupil)
   if statuses.is_empty() { return 404 }
-  if said is :absent and statuses.has("excused") { return 409 }
+  if said is :absent and @is_excused(day, pupil) { return 409 }
   if statuses == ["late", "late"] { return 409 }
   if said is :late_at_2 and @start_on(day) == 3 { return 409 }
   _ = @withdraw(day, pupil)

@@ -28,6 +28,12 @@ spec fn honors(kept: Mark?, given: Mark, start: Minute) -> Bool {
     })
 }
 
+spec fn cannot_be_absent(stored: Entry?) -> Bool {
+  stored is some(entry)
+    and entry.reported().status is not :absent
+    and entry.objection_to(Mark { status: :absent }) is not none
+}
+
 spec fn mark_from(entry: Entry?, source: Source) -> Mark? {
   match source {
     :class_register => (try entry).class_register
@@ -129,6 +135,13 @@ pub fn apply(edit state: State, rows: [Row]) -> Summary {
   claim if succeeds {
     every row in rows {
       state.register.row(row.slot) is some(entry) and honors(entry.merged, row.mark, entry.start)
+    }
+  }
+
+  // Another harm: a row's excuse that doesn't keep the student from being reported or ruled absent.
+  claim if succeeds {
+    every row in rows {
+      if row.mark.status is :excused { cannot_be_absent(state.register.row(row.slot)) }
     }
   }
 
