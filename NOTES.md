@@ -8,8 +8,9 @@
 
 ## Rules that must always hold
 1. It makes no difference to the merge of two records which file each came from.
-2. Whatever the order of rulings and uploads, a student whom either system's newest record excuses is
-   never reported absent.
+2. Whatever the order of rulings and uploads, nobody is reported absent while a system's newest rows for
+   that student-period include an excuse, even beside other rows. A record that an earlier release
+   merged from several rows may not know of its excuse until it's uploaded again.
 3. Whatever the order of rulings and uploads, two late records give the earlier arrival. Late minutes
    are the reported arrival minus the period's start in the schedule in force that day, and are never
    negative.
@@ -73,6 +74,8 @@
 - A ruling lapses when an upload changes either system's status or arrival, or brings a system's first
   row, unless the merge then has exactly the ruling's status and arrival. So a ruling of present,
   which has no arrival, lapses when the systems change to `present,07:55`.
+- An excuse that another row of its file outranks isn't shown in the lists, and makes no conflict. Its
+  coming or going makes no ruling lapse, except that a ruling of absent lapses when it comes.
 - A ruling stands when all that an upload changes is to drop an excuse's early time, which an old
   release had saved.
 - A lapsed ruling never stands again, even if the rows change back or the systems catch up later.

@@ -68,8 +68,9 @@ Say that s3 signs in at the desk, and then skips class. The merge has them prese
 
 3. Look at `GET /unsettled` again after later uploads. A ruling stands if they repeat or leave out its
    rows. It lapses if either system's record changes, or a system sends its first, unless the merge
-   then has exactly the ruling's status and arrival. The merge is then reported again, and the record
-   is unsettled until you rule again or withdraw.
+   then has exactly the ruling's status and arrival. A ruling of absent also lapses when any row
+   brings an excuse. The merge is then reported again, and the record is unsettled until you rule again
+   or withdraw.
 
    An upload's reply counts the rulings that it made lapse as `lapsed`, and lists the first 100 of
    their records as `lapsed_records`, in the form and order of `GET /register`. If the upload was sent
@@ -82,7 +83,8 @@ Say that s3 signs in at the desk, and then skips class. The merge has them prese
 
 A ruling is saved for all of its periods or none. It gets 400 for a bad field, and then 404 if one of
 its records doesn't exist. Then it gets 409 for absent where either system says excused, for any
-record where both say late, or for an arrival before the period's start.
+record where both say late, or for an arrival before the period's start. An excuse counts even beside
+other rows in its file, until that system uploads the student-period without one.
 
 ## Replacing an admin
 
@@ -153,6 +155,7 @@ The proofs cover the steps below, for all inputs. They share these gaps:
 - They take the store library's word for how its tables behave, and don't promise that a request
   finishes, or fits the limits on size.
 - They don't mend what an earlier release saved. A record may still have an excuse's early time, or
+  not know of an excuse that another row outranked, until it's uploaded again. It may also
   be under an id with a no-break space at its end. No upload or ruling can reach that second kind, so
   the student can be in the merged file twice until the day is deleted.
 
@@ -182,14 +185,17 @@ Proved:
   nothing else changes.
 - **Lapsing.** All that an upload can do to a ruling is to make it lapse. That happens just when a
   system's status or arrival changes or is new, and the merge then differs from the ruling. Dropping
-  an excuse's early time doesn't count as a change.
+  an excuse's early time doesn't count as a change. It also happens when the ruling is absent and a
+  row brings an excuse.
+- **Excuses.** After an upload, a record knows of a system's excuse just if one of that system's rows
+  was an excuse, or it sent none and one was known before. Rulings and withdrawals don't change that.
 - **An upload's `lapsed_records`** are just the records whose rulings it made lapse, once each and
   sorted by date, student and period, or the first 100 of them. `lapsed` is their full number. Their
   reasons are left out whenever the server takes the caller for a key. Telling a key from staff is
   only tested, as are the records' other fields, and that `GET /register` has the same order.
 - **What's reported** is the ruling while it stands, and otherwise the merge. Whatever the order of
-  rulings and uploads, nobody is reported absent while either system's record is an excuse, and two
-  late times give the earlier one. A record whose ruling has lapsed counts as unsettled.
+  rulings and uploads, nobody is reported absent while the record knows of an excuse, and two late
+  times give the earlier one. A record whose ruling has lapsed counts as unsettled.
 - **Late minutes** are the reported arrival minus the period's start, and are never negative. For any
   record that was saved through these routes, the start is the one in that day's schedule.
 - **The merged file** has the header, exactly one line for each record of the days that were asked

@@ -8,6 +8,9 @@ import ./ruling { Ruling }
 // The two systems. Their names are those of the upload form's fields.
 pub type Source = class_register | front_desk
 
+// For each system, whether its rows have an excuse.
+pub data Excuses { class_register: Bool = false, front_desk: Bool = false }
+
 // Each system's own mark is kept, so that a later upload can correct one and keep the other.
 // Stored entries are checked as they're read, so a change to `merge` needs an upgrade for them.
 pub type Entry {
@@ -16,13 +19,21 @@ pub type Entry {
   pub readonly front_desk: Mark?,
   pub readonly merged: Mark,
   pub readonly ruling: Ruling? = none,
+
+  // The excuses that the marks don't show, since another row of the same file outranked them.
+  pub readonly outranked: Excuses = Excuses {},
 }
   where fits(class_register, start)
     and fits(front_desk, start)
     and merged == merge_known(class_register, front_desk, start)
+  claim if @outranked.class_register { @class_register?.status is some(:present | :late) }
+  claim if @outranked.front_desk { @front_desk?.status is some(:present | :late) }
   // The harms, whatever the order of rulings and uploads: an excused student who's reported absent,
   // two late records that don't give the earlier arrival, and negative late minutes.
   claim if @class_register?.status == :excused or @front_desk?.status == :excused {
+    mark_reported(@ruling, @merged).status is not :absent
+  }
+  claim if @outranked.class_register or @outranked.front_desk {
     mark_reported(@ruling, @merged).status is not :absent
   }
   claim if @class_register?.status == :late and @front_desk?.status == :late {
@@ -42,7 +53,7 @@ fn mark_reported(ruling: Ruling?, merged: Mark) -> Mark {
   if ruling is some(made) and not made.is_lapsed { made.mark } else { merged }
 }
 
-fn Entry.new(start: Minute, class_register: Mark?, front_desk: Mark?) -> Entry {
+fn Entry.new(start: Minute, class_register: Mark?, front_desk: Mark?, excuses: Excuses) -> Entry {
   require fits(class_register, start), fits(front_desk, start)
 
   // Every new entry is made here, so none has a status that neither system gave.
@@ -52,16 +63,35 @@ fn Entry.new(start: Minute, class_register: Mark?, front_desk: Mark?) -> Entry {
   register = class_register?.without_placeholder(start)
   desk = front_desk?.without_placeholder(start)
   merged = merge_known(register, desk, start) else panic("an entry has a mark")
-  Entry { start, class_register: register, front_desk: desk, merged }
+  outranked = Excuses {
+    class_register: excuses.class_register and register?.status is some(:present | :late),
+    front_desk: excuses.front_desk and desk?.status is some(:present | :late),
+  }
+
+  Entry { start, class_register: register, front_desk: desk, merged, outranked }
 }
 
 pub fn Entry.of(source: Source, mark: Mark, start: Minute) -> Entry {
   require mark.fits(start)
 
   match source {
-    :class_register => Entry(start, mark, none)
-    :front_desk => Entry(start, none, mark)
+    :class_register => Entry(start, mark, none, Excuses {})
+    :front_desk => Entry(start, none, mark, Excuses {})
   }
+}
+
+// Whether each system's newest rows include an excuse, whatever they were merged into.
+pub fn Entry.excuses(self) -> Excuses {
+  Excuses {
+    class_register: @class_register?.status == :excused or @outranked.class_register,
+    front_desk: @front_desk?.status == :excused or @outranked.front_desk,
+  }
+}
+
+pub fn Entry.has_excuse(self) -> Bool {
+  claim if result { @reported().status is not :absent }
+
+  @excuses().class_register or @excuses().front_desk
 }
 
 // Combines two entries of one upload. If a file has a student-period twice, both rows count.
@@ -72,21 +102,41 @@ pub fn Entry.combined_with(self, other: Entry) -> Entry {
     @start,
     merge_known(@class_register, other.class_register, @start),
     merge_known(@front_desk, other.front_desk, @start),
+    Excuses {
+      class_register: @excuses().class_register or other.excuses().class_register,
+      front_desk: @excuses().front_desk or other.excuses().front_desk,
+    },
   )
+}
+
+// What the class register said in one entry, with what the front desk said in another.
+fn Entry.of_systems(register: Entry, desk: Entry) -> Entry {
+  require register.start == desk.start
+
+  excuses = Excuses {
+    class_register: register.excuses().class_register,
+    front_desk: desk.excuses().front_desk,
+  }
+
+  Entry(register.start, register.class_register, desk.front_desk, excuses)
 }
 
 // Applies a later upload. A system's new mark replaces its old one, which stays if there's none.
 pub fn Entry.updated_by(self, newer: Entry) -> Entry {
   require @start == newer.start
 
-  updated =
-    Entry(@start, newer.class_register else @class_register, newer.front_desk else @front_desk)
+  updated = Entry.of_systems(
+    if newer.class_register is none { self } else { newer },
+    if newer.front_desk is none { self } else { newer },
+  )
   ruling = @ruling else return updated
 
   // Dropping a placeholder that an earlier release stored tells the office nothing new.
   is_news = updated.class_register != @class_register?.without_placeholder(@start)
     or updated.front_desk != @front_desk?.without_placeholder(@start)
-  is_lapsed = ruling.is_lapsed or (is_news and updated.merged != ruling.mark)
+  is_lapsed = ruling.is_lapsed
+    or (is_news and updated.merged != ruling.mark)
+    or (ruling.mark.status is :absent and updated.has_excuse())
   Entry { ..updated, ruling: Ruling { ..ruling, is_lapsed } }
 }
 
@@ -94,9 +144,8 @@ pub fn Entry.updated_by(self, newer: Entry) -> Entry {
 pub type Objection = is_excused | both_are_late | is_before_start
 
 pub fn Entry.objection_to(self, mark: Mark) -> Objection? {
-  (register, desk) = (@class_register?.status, @front_desk?.status)
-  if mark.status is :absent and (register == :excused or desk == :excused) { return :is_excused }
-  if register == :late and desk == :late { return :both_are_late }
+  if mark.status is :absent and @has_excuse() { return :is_excused }
+  if @class_register?.status == :late and @front_desk?.status == :late { return :both_are_late }
   if mark.fits(@start) { none } else { :is_before_start }
 }
 

@@ -100,6 +100,13 @@ test "a ruling stands when the systems catch up with it exactly" {
   expect not ruled.updated_by(desk(each(late(489), late(491)))).has_standing_ruling()
 }
 
+test "an excuse that an earlier release merged away counts once it's uploaded again" {
+  ruled = both(absent, present).ruled(absent)
+  again = ruled.updated_by(desk(excused).combined_with(desk(present)))
+  expect not again.has_standing_ruling() and again.objection_to(absent) == :is_excused
+  expect again.merged == ruled.merged and again.front_desk == ruled.front_desk
+}
+
 test "a ruling stands when an upload only drops an excuse's early time" {
   ruled = saved_with_placeholder().ruled(excused)
   expect ruled.front_desk == saved_with_placeholder().front_desk

@@ -102,7 +102,7 @@ pub spec fn is_merge_of(merged: Mark?, marks: [Mark], start: Minute) -> Bool {
   }
 }
 
-spec fn has_status(marks: [Mark], status: Status) -> Bool {
+pub spec fn has_status(marks: [Mark], status: Status) -> Bool {
   any mark in marks { mark.status == status }
 }
 

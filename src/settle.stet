@@ -1,6 +1,6 @@
 // Puts the office's rulings on the stored records, and takes them off.
 import error
-import ./entry { Entry, Objection }
+import ./entry { Entry, Excuses, Objection }
 import ./mark { Mark }
 import ./ruling { Ruling }
 import ./state { PeriodName, Slot, State }
@@ -13,6 +13,7 @@ spec fn may_rule(stored: Entry?, mark: Mark) -> Bool {
   statuses = (entry.class_register?.status, entry.front_desk?.status)
   statuses is not (some(:late), some(:late)) and match mark {
     Mark { status: :absent, .. } => statuses is not ((some(:excused), _) | (_, some(:excused)))
+      and entry.outranked == Excuses {}
     Mark { status: :late, arrival: some(time) } => entry.start <= time
     else => true
   }
@@ -26,6 +27,7 @@ spec fn has_ruling(stored: Entry?, before: Entry?, ruling: Ruling?) -> Bool {
     and entry.start == was.start
     and entry.class_register == was.class_register
     and entry.front_desk == was.front_desk
+    and entry.outranked == was.outranked
 }
 
 // Gives each of these records the ruling, in place of any earlier one, and returns them.

@@ -5,7 +5,7 @@ import time { Date }
 import ./clock { Minute }
 import ./entry { Entry, Source }
 import ./export_file { max_problems, Problem, Row }
-import ./mark { arrival_in, is_merge_of, Mark }
+import ./mark { arrival_in, has_status, is_merge_of, Mark }
 import ./ruling { Ruling }
 import ./state { Schedule, Slot, State }
 
@@ -73,6 +73,26 @@ spec fn has_a_given_status(stored: Entry?, before: Entry?, rows: [Row], slot: Sl
   }
 }
 
+spec fn has_excuse_from(stored: Entry?, source: Source) -> Bool {
+  entry = stored else return false
+  match source {
+    :class_register => entry.excuses().class_register
+    :front_desk => entry.excuses().front_desk
+  }
+}
+
+// Whether the record knows of an excuse from each system just if that system's rows have one. If it
+// sent none, what was known before stays.
+spec fn knows_excuses(stored: Entry?, before: Entry?, rows: [Row], slot: Slot) -> Bool {
+  opaque
+
+  every source: Source {
+    sent = marks_in(rows, slot, source)
+    has_excuse_from(stored, source)
+      == if sent.is_empty() { has_excuse_from(before, source) } else { has_status(sent, :excused) }
+  }
+}
+
 // Whether a system's status or arrival has changed, or it has its first. A placeholder isn't an
 // arrival.
 spec fn has_news(entry: Entry, before: Entry, source: Source) -> Bool {
@@ -91,7 +111,8 @@ spec fn keeps_ruling(stored: Entry?, before: Entry?) -> Bool {
   ruling = was.ruling else return entry.ruling is none
   is_overtaken = (has_news(entry, was, :class_register) or has_news(entry, was, :front_desk))
     and entry.merged != ruling.mark
-  entry.ruling == Ruling { ..ruling, is_lapsed: ruling.is_lapsed or is_overtaken }
+  is_excused = ruling.mark.status is :absent and entry.has_excuse()
+  entry.ruling == Ruling { ..ruling, is_lapsed: ruling.is_lapsed or is_overtaken or is_excused }
 }
 
 spec fn has_just_lapsed(stored: Entry?, before: Entry?) -> Bool {
@@ -131,6 +152,14 @@ pub fn apply(edit state: State, rows: [Row]) -> Summary {
     }
   }
 
+  // An excuse counts until its system uploads the student-period without one.
+  claim if succeeds {
+    every row in rows {
+      before = (old state).register.row(row.slot)
+      knows_excuses(state.register.row(row.slot), before, rows, row.slot)
+    }
+  }
+
   // The harms: an absence that a row denies, and a later arrival than a row gives.
   claim if succeeds {
     every row in rows {
@@ -154,7 +183,7 @@ pub fn apply(edit state: State, rows: [Row]) -> Summary {
   }
 
   // No ruling is made, changed or lost. One lapses just when there's news that the merge doesn't
-  // agree with.
+  // agree with, or when it says absent and there's an excuse.
   claim if succeeds {
     every row in rows {
       keeps_ruling(state.register.row(row.slot), (old state).register.row(row.slot))
@@ -178,6 +207,7 @@ pub fn apply(edit state: State, rows: [Row]) -> Summary {
   prove every slot, uploaded in entries {
     is_recorded(state.register.row(slot), (old state).register.row(slot), rows, slot)
       and has_a_given_status(state.register.row(slot), (old state).register.row(slot), rows, slot)
+      and knows_excuses(state.register.row(slot), (old state).register.row(slot), rows, slot)
   } by {
     upload_is_recorded(
       state.register.row(slot),
@@ -189,7 +219,9 @@ pub fn apply(edit state: State, rows: [Row]) -> Summary {
   }
 
   prove every row in rows {
-    state.register.row(row.slot) is some(entry) and honors(entry.merged, row.mark, entry.start)
+    state.register.row(row.slot) is some(entry)
+      and honors(entry.merged, row.mark, entry.start)
+      and (if row.mark.status is :excused { cannot_be_absent(entry) })
   } by {
     row_is_honored(state.register.row(row.slot), (old state).register.row(row.slot), rows, row)
   }
@@ -287,6 +319,10 @@ spec fn is_update_of(stored: Entry?, before: Entry?, uploaded: Entry) -> Bool {
     and (before is none or before?.start == entry.start)
     and entry.class_register == newest_mark(before, uploaded, :class_register)
     and entry.front_desk == newest_mark(before, uploaded, :front_desk)
+    and (every source: Source {
+      newest = if mark_from(uploaded, source) is none { before } else { uploaded }
+      has_excuse_from(entry, source) == has_excuse_from(newest, source)
+    })
     and (if uploaded.ruling is none { keeps_ruling(stored, before) })
 }
 

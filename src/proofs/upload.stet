@@ -5,6 +5,9 @@ spec fn holds_rows(entry: Entry, rows: [Row], slot: Slot) -> Bool {
   opaque
 
   entry.is_made_from(marks_in(rows, slot, :class_register), marks_in(rows, slot, :front_desk))
+    and entry.excuses().class_register
+      == has_status(marks_in(rows, slot, :class_register), :excused)
+    and entry.excuses().front_desk == has_status(marks_in(rows, slot, :front_desk), :excused)
 }
 
 proof fn one_more_row(rows: [Row], row: Row, slot: Slot, source: Source) {
@@ -58,6 +61,7 @@ proof fn upload_is_recorded(
 ) {
   require holds_rows(uploaded, rows, slot), is_update_of(stored, before, uploaded)
   claim is_recorded(stored, before, rows, slot), has_a_given_status(stored, before, rows, slot)
+  claim knows_excuses(stored, before, rows, slot)
 
   entry = stored else return
   marks_are_the_rows(rows, slot, :class_register)
@@ -82,7 +86,9 @@ proof fn marks_are_the_rows(rows: [Row], slot: Slot, source: Source) {
 
 proof fn row_is_honored(stored: Entry?, before: Entry?, rows: [Row], row: Row) {
   require is_recorded(stored, before, rows, row.slot), rows.has(row)
+  require knows_excuses(stored, before, rows, row.slot)
   claim stored is some(entry) and honors(entry.merged, row.mark, entry.start)
+  claim if row.mark.status is :excused { cannot_be_absent(stored) }
 
   marks_are_the_rows(rows, row.slot, row.source)
 }
