@@ -5,18 +5,23 @@ import tasks
 import time
 import server/access_test { Customer }
 import server/request_search
+import server/rules
 import server/scenarios {
   Reply, TestClient, anonymous, as_user, checkpoint, fill_in_path, kill, move_clock, power_loss,
-  served_routes, set_disk_fault, start, wait,
+  run_command, send_sigterm, served_routes, set_disk_fault, start, wait,
 }
 import server/two_worlds
+import ./entry { Source }
+import ./export_file
+import ./state { State }
+import ./upload
 import ./model { Day, Line, lines_for, Model, Pupil, Said, Start, time_cell }
 
 with scenarios
 
-fn with_server(scene: fn()) {
-  scenarios.run(main, settings: ["ADMIN_NAME=admin", "ADMIN_PASSWORD=admin password"], scene)
-}
+const admin_settings: [Str] = ["ADMIN_NAME=admin", "ADMIN_PASSWORD=admin password"]
+
+fn with_server(scene: fn()) { scenarios.run(main, settings: admin_settings, scene) }
 
 fn try_log_in(name: Str) -> Reply {
   anonymous().post("/login", "name={name}&password={name}+password", :form)
@@ -1291,6 +1296,60 @@ test "an admin who races with their removal adds nothing after it, and can't str
     }))
 
     expect staff_and_keys(second.client) == seen[0]
+  })
+}
+
+// Records that an earlier release saved under ids with spaces
+
+// Saves an export as release 03f0195 did, which kept a no-break space in an id. Here ~ is one.
+fn save_as_old_release(edit state: State, source: Source, file: Str) {
+  var rows = export_file.read(source, file).rows
+  for edit row in rows { row.slot.1 = row.slot.1.replace("~", "\u{a0}") }
+  _ = upload.apply(edit state, rows) catch _ { panic("an old upload was refused") }
+}
+
+fn old_release() {
+  (teachers, desk) = ("{Env.get("TEACHERS") else ""}", "{Env.get("DESK") else ""}")
+  with saved_state.Store = saved_state_disk.open(database) {
+    database.change(rules.no_caller(), (state, _) => {
+      save_as_old_release(edit state, :class_register, header + teachers)
+      save_as_old_release(edit state, :front_desk, header + desk)
+    })
+  }
+}
+
+fn old_or_new_release() -> u8 {
+  if Env.args().is_empty() { return main() }
+  old_release() catch _ { return 1 }
+  0
+}
+
+fn with_two_releases(scene: fn()) {
+  scenarios.run(old_or_new_release, settings: admin_settings, scene)
+}
+
+// Stops the server, and has the old release save these rows.
+fn save_old_rows(teachers: Str, desk: Str) {
+  send_sigterm()
+  expect run_command("TEACHERS='{teachers}' DESK='{desk}' old").exit_code == 0
+}
+
+test "old records move to their trimmed ids, where rulings and uploads reach them" {
+  teachers = first_period(["s1~,absent,", "s2~,absent,", "s3~,present,"])
+  desk = first_period(["s1,excused,", "s2~,present,"])
+  with_two_releases(() => {
+    admin = open_school()
+    save_old_rows(teachers + first_period(["s3,absent,"]), desk)
+    for _ in 0..2 {
+      start([])
+      expect merged_rows(admin) == first_period(["s1,excused,,", "s2,present,,", "s3,absent,,"])
+    }
+
+    expect records_in(admin.get("/unsettled")) == ["s2 1 present null"]
+    expect rule(admin, "s2", "1", "absent").status() == 200
+    again = upload(admin, teachers.replace("~", "\u{a0}"), desk.replace("~", "\u{a0}"))
+    expect again.int_at("lapsed") == 0
+    expect merged_rows(admin) == first_period(["s1,excused,,", "s2,absent,,", "s3,present,,"])
   })
 }
 
