@@ -1353,6 +1353,26 @@ test "old records move to their trimmed ids, where rulings and uploads reach the
   })
 }
 
+test "whatever fails as old records move, none is lost and no other changes" {
+  teachers = first_period(["s1~,absent,", "s1~~,excused,", "~,absent,", "s2,absent,", "s~3,late,"])
+  desk = first_period(["~s1,absent,", "s2~,present,", "s4~,late,08:20", "~s4,late,08:10"])
+  with_two_releases(() => {
+    admin = open_school()
+    save_old_rows(teachers + "s1~,2027-01-08,2,present,", desk)
+    simulate(() => start([]))
+    power_loss()
+    start([])
+    expect records_in(admin.get("/register")).map(record => record.replace("\u{a0}", "~")) == [
+      "s1 1 excused null",
+      "s2 1 present null",
+      "s4 1 late 10",
+      "s~3 1 late null",
+      "~ 1 absent null",
+      "s1 2 present null",
+    ]
+  })
+}
+
 // Undoing a day
 
 test "a day that was merged under the wrong schedule can be deleted and done again" {
@@ -1512,6 +1532,21 @@ test "each delete refuses any body, and changes nothing" {
 
 type Lines = List<Line> where it.size <= 6
 
+// A line that the old release saved with no-break spaces around its id.
+type Padding = after | before | both_ends | two_after
+data OldLine { line: Line, padding: Padding }
+type OldLines = List<OldLine> where it.size <= 6
+
+fn OldLine.text(self) -> Text {
+  text = @line.text()
+  match @padding {
+    :after => text.replace_first(",", "~,")
+    :before => "~{text}"
+    :both_ends => "~ {text.replace_first(",", " ~,")}"
+    :two_after => text.replace_first(",", "~~,")
+  }
+}
+
 type Action =
   | upload(Lines, Lines)
   | set_schedule(Day, Start)
@@ -1520,6 +1555,7 @@ type Action =
   | rule(Line)
   | withdraw(Day, Pupil)
   | cut_power
+  | start_on_old_records(OldLines, OldLines)
 
 type Actions = List<Action> where it.size <= 14
 
@@ -1576,11 +1612,18 @@ fn act(admin: TestClient, edit model: Model, action: Action) {
       power_loss()
       start([])
     }
+    :start_on_old_records(teachers, desk) => {
+      saved = [teachers, desk].map(lines => lines.filter(it => model.accepts(it.line)))
+      files = saved.map(lines => lines.map(it => it.text()).join(""))
+      save_old_rows(files[0], files[1])
+      start([])
+      model.move_old(saved[0].map(it => it.line), saved[1].map(it => it.line))
+    }
   }
 }
 
 fn compare_with_model(actions: [Action]) {
-  with_server(() => {
+  with_two_releases(() => {
     admin = log_in("admin")
     var model = Model { starts: Map() }
     act(admin, edit model, :set_schedule(1, 2))
@@ -1617,6 +1660,31 @@ test "one record's rulings and uploads agree with the model, in any order" (step
     :rule(said) => Action.rule(line_of(said))
     :withdraw => Action.withdraw(1, :bo)
   }))
+}
+
+fn padded(sayings: Sayings) -> OldLines {
+  List.filled_by(sayings.size, at => OldLine {
+    line: line_of(sayings[at]),
+    padding: Padding.all[at],
+  })
+}
+
+test "old records that meet a record and its ruling agree with the model" (
+  teacher: Said?,
+  desk: Said?,
+  ruling: Said,
+  old_teachers: Sayings,
+  old_desk: Sayings,
+) {
+  compare_with_model([
+    :upload(
+      if teacher is some(said) { [line_of(said)] } else { [] },
+      if desk is some(said) { [line_of(said)] } else { [] },
+    ),
+    :rule(line_of(ruling)),
+    :start_on_old_records(padded(old_teachers), padded(old_desk)),
+    :rule(line_of(:absent)),
+  ])
 }
 
 // Each system's rows are replaced in turn, with a try at ruling absent before and after.

@@ -46,12 +46,13 @@ fn Model.start_on(self, day: Day) -> Start? {
   @starts.get(try @starts.keys().filter(from => from <= day).max())
 }
 
-pub fn Model.upload(edit self, teachers: [Line], desk: [Line]) -> Int {
-  for line in teachers + desk {
-    start = @start_on(line.day) else return 422
-    if line.said is :late_at_2 and start > 2 { return 422 }
-  }
+pub fn Model.accepts(self, line: Line) -> Bool {
+  start = @start_on(line.day) else return false
+  not (line.said is :late_at_2 and start > 2)
+}
 
+pub fn Model.upload(edit self, teachers: [Line], desk: [Line]) -> Int {
+  if not (teachers + desk).all(line => @accepts(line)) { return 422 }
   before = copy self
   @teachers =
     @teachers.filter(line => lines_for(teachers, line.day, line.pupil).is_empty()) + teachers
@@ -67,6 +68,14 @@ pub fn Model.upload(edit self, teachers: [Line], desk: [Line]) -> Int {
   }
 
   200
+}
+
+// Lines that were saved under untrimmed ids count as an upload, but only where the trimmed id has
+// nothing from their system.
+pub fn Model.move_old(edit self, teachers: [Line], desk: [Line]) {
+  new_teachers = teachers.filter(line => lines_for(@teachers, line.day, line.pupil).is_empty())
+  new_desk = desk.filter(line => lines_for(@desk, line.day, line.pupil).is_empty())
+  _ = @upload(new_teachers, new_desk)
 }
 
 // Whether either system's newest lines include an excuse.
