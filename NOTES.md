@@ -1,6 +1,9 @@
 # Notes
 
 ## Open questions about the spec
+- Should an old period's name be trimmed too? Release 03f0195 also let a schedule have a name with a
+  no-break space at its end, and no upload or ruling can reach that period's records. The ticket names
+  only ids, and trimming a name would change the schedule, so they stay until their day is deleted.
 - Should the nightly script get the reasons of the rulings that its upload made lapse? The ticket asks
   for `lapsed_records` in the form of `GET /register`, which has them, but rule 13 keeps reasons from
   a key. For now the rule wins: a key gets the same list with each `reason` null. It does get the rest
@@ -29,6 +32,8 @@
 14. An upload's `lapsed_records` has just the records whose rulings that upload made lapse, once each
     and in the register's order, or the first 100 of them.
 15. A request that's refused for its query or its body changes nothing.
+16. Moving old records to their trimmed ids loses no student-period, even through a crash, and changes
+    no unrelated record.
 
 ## Other rules
 - Unless a ruling says so, a student whom either system saw is never reported as away, and an excuse
@@ -58,6 +63,9 @@
 - A record that was saved with an excuse's early time stays as it is, until either system uploads that
   student-period again. But if one file had both that excuse and a late row, they were saved as that
   system's `present`, which only a new row from the same system replaces.
+- An old record moves whichever end of its id has a space, and whichever kind it is. It keeps an
+  excuse's early time unless it's merged with another record. If the move can't be saved, as on a full
+  disk, the server doesn't start.
 - If one file has a student-period twice, its rows are merged by the same precedence.
 - Seconds in a time are dropped. A late arrival in the period's first minute is 0 minutes late.
 - A late row may have no arrival. If neither system has one, the late minutes are empty.

@@ -145,6 +145,12 @@ students. Past that it gets 422, so ask for fewer days.
 - **The first start on data from before rulings reads every record,** to list the unsettled ones. That
   takes about three seconds for a year of 2,000 students. Once there's a ruling, an earlier release
   won't start on the data.
+- **Old records under an id with spaces at its ends move to the trimmed id when the server starts.**
+  Release 03f0195 saved such ids. Where the trimmed id already has the same system's record, that one
+  stays, even if the old one was an excuse. Otherwise several from one system merge as rows of one
+  file do, and a ruling on the trimmed id lapses as it would for an upload. An id of nothing but spaces
+  stays as it is. The first start reads every record once, and moving takes about 40 seconds for each
+  million that need it. If it's stopped, the next start goes on.
 
 ## What's proved, and what's tested
 
@@ -155,9 +161,7 @@ The proofs cover the steps below, for all inputs. They share these gaps:
 - They take the store library's word for how its tables behave, and don't promise that a request
   finishes, or fits the limits on size.
 - They don't mend what an earlier release saved. A record may still have an excuse's early time, or
-  not know of an excuse that another row outranked, until it's uploaded again. It may also
-  be under an id with a no-break space at its end. No upload or ruling can reach that second kind, so
-  the student can be in the merged file twice until the day is deleted.
+  not know of an excuse that another row outranked, until it's uploaded again.
 
 Proved:
 
@@ -203,10 +207,14 @@ Proved:
   student, date, period, reported status and arrival, and late minutes, apart from any `'` that's added
   to guard a formula. The order of the lines, and that only a file that's too large is refused, are
   only tested.
+- **Moving old records.** Each student-period still has a record afterward, where it was or under its
+  trimmed id. Nothing changes but the records that leave an untrimmed id, and those that they join. That
+  every such record moves, and what it's merged into, are only tested.
 - **Routes.** Each one but `POST /login` and `GET /healthz` is declared to need a session or a key.
-  None moves or drops a period on a day that has records, or removes a record for anyone but an admin.
+  None moves or drops a period on a day that has records, or removes a record for anyone but an admin,
+  unless its id is untrimmed and the trimmed id has a record.
 
-Checked as it runs: each stored record is the merge of its two systems' records, a day has at most
+Checked as it runs: each stored record is the merge of its two systems' records, no day grows past
 100,000 records, and there are at most 5,000 schedules. The rules on moving a period and removing a
 record are checked at each write too.
 
@@ -215,13 +223,13 @@ Only tested:
 - What joins the proved parts: taking the two files from the form, handing all their rows to the
   merge, handing its lapsed records to the reply, reading a ruling or a schedule from its request, and
   sending the merged file. The whole server is compared with a plain model, over series of uploads,
-  rulings, withdrawals, schedule changes, deleted days and power cuts.
+  rulings, withdrawals, schedule changes, deleted days, power cuts and starts on old records.
 - Which records count as conflicts and which of those need a person, the three lists, finding one
   student's records, the other counts in an upload's reply, and the order of a ruling's refusals.
 - Which line a bad byte is blamed on, and which day a refused change of schedule names.
 - That an upload, a ruling or a withdrawal is saved whole or not at all through crashes and disk
   faults, and is never lost once it's acknowledged. Also uploads that race with each other, a ruling,
-  a new schedule or a delete.
+  a new schedule or a delete, and crashes while old records move.
 - That a query name or a body that a route doesn't take is refused, and changes nothing.
 - That a reason is never logged, and that no reply to a key or a stranger depends on one.
 - Signing in, which staff and keys may use each route, and that no reply to a stranger, a removed

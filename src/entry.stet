@@ -49,6 +49,11 @@ fn merge_known(a: Mark?, b: Mark?, start: Minute) -> Mark? {
   if a is some(first) and b is some(second) { merge(first, second, start) } else { a else b }
 }
 
+// A placeholder has to go first, or it would make a late row beside it present.
+fn merge_rows(a: Mark?, b: Mark?, start: Minute) -> Mark? {
+  merge_known(a?.without_placeholder(start), b?.without_placeholder(start), start)
+}
+
 fn mark_reported(ruling: Ruling?, merged: Mark) -> Mark {
   if ruling is some(made) and not made.is_lapsed { made.mark } else { merged }
 }
@@ -94,14 +99,15 @@ pub fn Entry.has_excuse(self) -> Bool {
   @excuses().class_register or @excuses().front_desk
 }
 
-// Combines two entries of one upload. If a file has a student-period twice, both rows count.
+// Combines two entries as rows of one upload. If a file has a student-period twice, both rows
+// count.
 pub fn Entry.combined_with(self, other: Entry) -> Entry {
   require @start == other.start
 
   Entry(
     @start,
-    merge_known(@class_register, other.class_register, @start),
-    merge_known(@front_desk, other.front_desk, @start),
+    merge_rows(@class_register, other.class_register, @start),
+    merge_rows(@front_desk, other.front_desk, @start),
     Excuses {
       class_register: @excuses().class_register or other.excuses().class_register,
       front_desk: @excuses().front_desk or other.excuses().front_desk,
@@ -138,6 +144,19 @@ pub fn Entry.updated_by(self, newer: Entry) -> Entry {
     or (is_news and updated.merged != ruling.mark)
     or (ruling.mark.status is :absent and updated.has_excuse())
   Entry { ..updated, ruling: Ruling { ..ruling, is_lapsed } }
+}
+
+// Takes another entry's marks as an upload would, but only for a system that this one lacks.
+pub fn Entry.filled_in_by(self, other: Entry) -> Entry {
+  require @start == other.start
+
+  if @class_register is none and other.class_register is not none {
+    @updated_by(Entry.of_systems(other, self))
+  } else if @front_desk is none and other.front_desk is not none {
+    @updated_by(Entry.of_systems(self, other))
+  } else {
+    self
+  }
 }
 
 // Why the office can't rule that a record is to have some mark.

@@ -37,6 +37,15 @@ test "an entry that was saved with an excuse's early time is valid, and an uploa
   expect mended.merged == late(500) and mended.front_desk == excused
 }
 
+test "an old excuse's early time doesn't cancel a late row that it's combined with" {
+  combined = saved_with_placeholder().combined_with(desk(late(490)))
+  expect combined.front_desk == late(490) and combined.merged == late(490)
+}
+
+test "an old entry that has nothing to fill in stays just as it is" {
+  expect saved_with_placeholder().filled_in_by(both(absent, absent)) == saved_with_placeholder()
+}
+
 test "a conflict needs a person, unless it's absent against excused or late against late" {
   marks = [absent, excused, Mark { status: :present }, late(485), late(490)]
   needs_a_person = ["..xxx", "..xxx", "xx.xx", "xxx..", "xxx.."]

@@ -13,6 +13,7 @@ import server/saved_state_disk
 import ./accounts
 import ./attendance
 import ./keys
+import ./old_ids
 import ./report
 import ./rulings
 import ./schedules
@@ -57,6 +58,7 @@ fn main() {
   with saved_state.Store = saved_state_disk.open(database, store_options) {
     role = accounts.next_admin_role(database.members().list().items)
     members.add_admin_from_env("ADMIN_NAME", "ADMIN_PASSWORD", database, role)
+    database.upkeep().run(() => old_ids.move_all())
     cores.each(config.core_count(port), _ => {
       http.serve(
         host,

@@ -7,6 +7,7 @@ import server/saved_state
 import server/store
 import ./clock { Minute }
 import ./entry { Entry }
+import ./spaces
 
 // The first admin's role. Each later admin has a higher one.
 pub const admin_role = 1
@@ -20,15 +21,28 @@ pub type StudentId = Text where 1 <= it.size <= 100
 // One student in one period of one day. It's a tuple so that the register can be walked by date.
 pub type Slot = (Date, StudentId, PeriodName)
 
+// Where a record belongs, if an earlier release saved it under an id with spaces at its ends. An id
+// of nothing but spaces has nowhere else to go.
+pub fn trimmed_slot(slot: Slot) -> Slot? {
+  (date, student, period) = slot
+  id = spaces.trim(student)
+  if id == student { none } else { (date, try StudentId.of(id), period) }
+}
+
 // A day's bells: when each period starts.
 pub data Schedule { starts: Map<PeriodName, Minute> }
 
-pub data RegisterIndexes { conflicts: store.Index<Date>, unsettled: store.Index<Date> }
+pub data RegisterIndexes {
+  conflicts: store.Index<Date>,
+  unsettled: store.Index<Date>,
+  untrimmed: store.Index<Slot>,  // by where they belong, so that a start needn't read every record
+}
 
 pub RegisterIndexes is store.Indexes<Slot, Entry> {
   fn add_keys(edit self, slot: Slot, entry: Entry) {
     if entry.is_conflict() { @conflicts.add(slot.0) }
     if entry.is_unsettled() { @unsettled.add(slot.0) }
+    if trimmed_slot(slot) is some(home) { @untrimmed.add(home) }
   }
 }
 
@@ -50,8 +64,11 @@ pub State is saved_state.Stored {
   fn rules(before: State, after: State, edit tx: saved_state.Tx) {
     State { schedules, register } = after  // A new table won't compile until it's listed here.
 
-    none_lost = tx.role >= admin_role
-      or register.all_changes(before.register, (_, _, entry) => entry is not none)
+    // A record that has moved to its trimmed id isn't lost.
+    none_lost = tx.role >= admin_role or register.all_changes(before.register, (slot, _, entry) => {
+      entry is not none or (trimmed_slot(slot) is some(home) and register.has(home))
+    })
+
     kept_none_lost = tx.keeps_rule("only the admin can remove a record", none_lost)
     proved require kept_none_lost
 
@@ -77,7 +94,9 @@ pub State is saved_state.Stored {
 
     tx.guard_rule(
       "a day has at most 100,000 records",
-      grown_days.all(day => register.count_under(day) <= max_records_in_a_day),
+      grown_days.all(day => {
+        register.count_under(day) <= max(max_records_in_a_day, before.register.count_under(day))
+      }),
       message: "A day can have at most 100,000 records. Nothing was saved.",
     )
 

@@ -27,6 +27,19 @@ test "only the admin can remove a record" {
   expect not is_allowed(before, 0, state => state.register.remove(slot))
 }
 
+test "a record can leave an id with spaces, but only if its trimmed id has a record" {
+  (day, entry) = (Date.from_day_number(0), Entry.of(:front_desk, Mark { status: :excused }, 480))
+  (from, to) = (each("s1\u{a0}", "s1", "\u{a0}"), each("s1", "s2"))
+  var before = State {}
+  before.register.put((day, from, "1"), entry)
+  is_moved = is_allowed(before, 0, state => {
+    state.register.put((day, to, "1"), entry)
+    state.register.remove((day, from, "1"))
+  })
+
+  expect is_moved == (from == "s1\u{a0}" and to == "s1")
+}
+
 fn starting_at(start: Minute) -> Schedule { Schedule { starts: Map.of_pairs([("1", start)]) } }
 
 test "a period's start can't change on a day that has records" {
@@ -75,6 +88,15 @@ test "no change grows a day past what can be deleted, and any other is allowed" 
     excused = Entry.of(:front_desk, Mark { status: :excused }, 480)
     slot: Slot = (Date.from_day_number(5), "s0", "1")
     expect is_allowed(before, 0, state => state.register.put(slot, excused))
+
+    // And moved, even on a day that an earlier release let grow past the limit.
+    var old_data = copy before
+    untrimmed: Slot = (slot.0, "t\u{a0}", "1")
+    old_data.register.put(untrimmed, excused)
+    expect is_allowed(old_data, 0, state => {
+      state.register.remove(untrimmed)
+      state.register.put((slot.0, "t", "1"), excused)
+    })
   }
 }
 
