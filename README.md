@@ -143,8 +143,8 @@ students. Past that it gets 422, so ask for fewer days.
 - **Ids that only look alike are different students.** `Zoë` is two students if one system writes its
   accent as a separate character, and then one's excuse doesn't cover the other's absence.
 - **The first start on data from before rulings reads every record,** to list the unsettled ones. That
-  takes about three seconds for a year of 2,000 students. Once there's a ruling, an earlier release
-  won't start on the data.
+  takes about three seconds for a year of 2,000 students. Once there's a ruling, or an excuse that
+  another row of its file outranks, a release from before those won't start on the data.
 - **Old records under an id with spaces at its ends move to the trimmed id when the server starts.**
   Release 03f0195 saved such ids. Where the trimmed id already has the same system's record, that one
   stays, even if the old one was an excuse. Otherwise several from one system merge as rows of one
