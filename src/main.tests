@@ -537,6 +537,28 @@ test "a refused change of schedule names the earliest day that's in the way" {
   })
 }
 
+test "a refused late start names all the days in the way, and says how to spare the later ones" {
+  late_start = `[{"name":"1","start":"10:00"},{"name":"2","start":"11:00"}]`
+  with_server(() => {
+    admin = open_school()
+    rows = [5, 6, 7].map(day => "s1,2027-01-0{day},1,absent,\n")
+    expect upload(admin, rows.join(""), "").status() == 200
+    first = set_schedule(admin, "2027-01-05", late_start)
+    for words in ["2027-01-05", "2027-01-07", "loses its rulings", "can be spared"] {
+      expect is_blocked_by(first, words)
+    }
+
+    expect set_schedule(admin, "2027-01-06", usual_periods).status() == 200
+    second = set_schedule(admin, "2027-01-05", late_start)
+    expect is_blocked_by(second, "2027-01-05") and is_blocked_by(second, "loses its rulings")
+    expect second.body.count("2027-") == 1 and not second.body.contains("spare")
+
+    expect admin.delete("/register/2027-01-05").status() == 204
+    expect set_schedule(admin, "2027-01-05", late_start).status() == 200
+    expect merged_rows(admin) == "s1,2027-01-06,1,absent,,\ns1,2027-01-07,1,absent,,\n"
+  })
+}
+
 test "an upload that races with deleting its day and moving its period stays whole" {
   with_server(() => {
     admin = open_school()
