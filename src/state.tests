@@ -104,7 +104,21 @@ test "no change grows a day past what can be deleted, and any other is allowed" 
 fn january(day: Int) -> Date { Date { year: 2027, month: 1, day: day + 1 } }
 fn start_on(starts: [Minute?], day: Int) -> Minute? { starts[..=day].filter_map(it => it).last() }
 
-test "a refused change of schedule names the first recorded day whose period would move" {
+// The message that this change gets, if it's refused.
+fn refusal_of(before: State, from: Int, start: Minute?) -> Text? {
+  var state = copy before
+  state.change_schedule(january(from), start.map(minute => starting_at(minute))) catch e {
+    return "{e.public_message()}"
+  }
+
+  none
+}
+
+fn dates_in(message: Str) -> List<Text> {
+  message.split_in(ascii_set(" ,.")).filter(word => word.starts_with("2027-")).map(word => "{word}")
+}
+
+test "a refused change of schedule names the days in the way, and its advice spares them" {
   choices: List<Minute?> = [none, 480, 490]
   starts: List<Minute?> = [480, each(choices), each(choices), each(choices)]
   is_recorded = List.filled_by(4, _ => each(false, true))
@@ -119,17 +133,28 @@ test "a refused change of schedule names the first recorded day whose period wou
 
   for from in 0..4 {
     for choice in choices {
-      var changed = copy starts, state = copy before, named: Text? = none
+      var changed = copy starts
       changed[from] = choice
-      state.change_schedule(january(from), choice.map(start => starting_at(start))) catch e {
-        named = e.public_message().words().filter(word => word.starts_with("2027-")).join(" ")
-      }
-
-      in_the_way = [0, 1, 2, 3].first_where(day => {
+      in_the_way = [0, 1, 2, 3].filter(day => {
         is_recorded[day] and start_on(changed, day) != start_on(starts, day)
       })
 
-      expect named == in_the_way.map(day => "{january(day)}")
+      refusal = refusal_of(before, from, choice)
+      expect (refusal is none) == in_the_way.is_empty()
+      message = refusal else continue
+      (first, last) = (in_the_way[0], in_the_way[in_the_way.size - 1])
+      ends: List<Int> = if first == last { [first] } else { [first, last] }
+      expect dates_in(message) == ends.map(day => "{january(day)}")
+      expect message.contains("loses its rulings")
+      expect message.contains("spare") == (last > from)
+
+      // The harm: a day that has to be deleted, though it shouldn't change.
+      for kept in from + 1..=last {
+        var spared = copy before
+        spared.change_schedule(january(kept), before.schedule_on(january(kept)))
+        named = dates_in(refusal_of(spared, from, choice) else "")
+        expect named.all(date => date < "{january(kept)}")
+      }
     }
   }
 }
