@@ -76,9 +76,10 @@
   aren't: a row dated 2072 is stored, and `late,20:20` is 740 minutes late for 08:00.
 - An upload never removes a record, even if a system has since dropped that row. The admin can delete
   the day, which is then uploaded again.
-- Moving or dropping a period on a day that has records gets 409, until that day is deleted. The
-  message names the earliest such day, whether a schedule is being set or deleted. That's so even if
-  none of the day's records is for that period.
+- Moving or dropping a period on a day that has records gets 409, until that day is deleted. That's
+  so even if none of the day's records is for that period. Whether a schedule is being set or deleted,
+  the message names the first and last such days, and warns that deleting a day loses its rulings. If
+  the last is after the schedule's own date, it also says how days can be spared.
 - A ruling lapses when an upload changes either system's status or arrival, or brings a system's first
   row, unless the merge then has exactly the ruling's status and arrival. So a ruling of present,
   which has no arrival, lapses when the systems change to `present,07:55`.

@@ -86,6 +86,19 @@ its records doesn't exist. Then it gets 409 for absent where either system says 
 record where both say late, or for an arrival before the period's start. An excuse counts even beside
 other rows in its file, until that system uploads the student-period without one.
 
+## A late start for one day
+
+A schedule is in force until the next one, so a late start on the 5th takes two. Put the usual
+schedule on the 6th first, so that the days from then on don't change.
+
+    curl -X PUT $URL/schedules/2027-01-06 -H "$AUTH" \
+      --json '{"periods": [{"name": "1", "start": "08:00"}, {"name": "2", "start": "09:00"}]}'
+    curl -X PUT $URL/schedules/2027-01-05 -H "$AUTH" \
+      --json '{"periods": [{"name": "1", "start": "10:00"}, {"name": "2", "start": "11:00"}]}'
+
+If the 5th already has records, the second gets 409. The admin then sends `DELETE /register/2027-01-05`,
+which loses that day's rulings. Put the late start again, and upload that day's files again.
+
 ## Replacing an admin
 
 If an admin leaves, or their password is stolen:
@@ -226,7 +239,7 @@ Only tested:
   rulings, withdrawals, schedule changes, deleted days, power cuts and starts on old records.
 - Which records count as conflicts and which of those need a person, the three lists, finding one
   student's records, the other counts in an upload's reply, and the order of a ruling's refusals.
-- Which line a bad byte is blamed on, and which day a refused change of schedule names.
+- Which line a bad byte is blamed on, and which days a refused change of schedule names.
 - That an upload, a ruling or a withdrawal is saved whole or not at all through crashes and disk
   faults, and is never lost once it's acknowledged. Also uploads that race with each other, a ruling,
   a new schedule or a delete, and crashes while old records move.

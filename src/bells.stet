@@ -82,6 +82,16 @@ fn State.first_recorded_day_under(self, from: Date) -> Date? {
   if between.count() == 0 { first_day } else { none }
 }
 
+fn State.last_recorded_day_under(self, from: Date) -> Date? {
+  var records = @register.all().from(from)
+  if @schedules.all().after(from).limit(1).keys().first() is some(next) {
+    records = records.before(next)
+  }
+
+  (day, _, _) = try records.reversed().limit(1).keys().first()
+  day
+}
+
 spec fn has_bells_of(now: Schedule?, was: Schedule?) -> Bool {
   before = was else return true
   now is some(after) and every period, start in before.starts { after.starts.get(period) == start }
@@ -96,6 +106,24 @@ fn State.day_in_the_way(self, from: Date, was: Schedule?) -> Date? {
   is_same = @schedule_on(from) is some(now)
     and before.starts.all((period, start) => now.starts.get(period) == start)
   if is_same { none } else { @first_recorded_day_under(from) }
+}
+
+// The message is logged too. A date is safe there, since it says nothing of any student.
+fn refuse_change(from: Date, first: Date, last: Date) -> error.Error {
+  cause: LogLine = if first == last {
+    "That would move or drop a period on {first}, which has records."
+  } else {
+    "That would move or drop a period on the days with records from {first} to {last}."
+  }
+
+  warning: Literal = "Such a day has to be deleted first, and deleting a day loses its rulings."
+  advice: Literal = if last > from {
+    " Days can be spared by first putting their current schedule on the first day that shouldn't change."
+  } else {
+    ""
+  }
+
+  error.conflict(error.any_text("{cause} {warning}{advice}"))
 }
 
 // Sets the schedule that begins on this date, or with none, deletes it. If this fails, the state
@@ -114,13 +142,9 @@ pub fn State.change_schedule(edit self, from: Date, take schedule: Schedule?) {
     none => @schedules.remove(from)
   }
 
-  if @day_in_the_way(from, was) is some(day) {
-    // The message is logged too. A date is safe there, since it says nothing of any student.
-    fail error.conflict(
-      error.any_text(
-        "That would move or drop a period on a day that has records. Delete {day} first."
-      )
-    )
+  if @day_in_the_way(from, was) is some(first) {
+    last = @last_recorded_day_under(from) else panic("a day is in the way")
+    fail refuse_change(from, first, last)
   }
 
   prove every slot: Slot {
