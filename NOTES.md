@@ -4,10 +4,6 @@
 - Should an old period's name be trimmed too? Release 03f0195 also let a schedule have a name with a
   no-break space at its end, and no upload or ruling can reach that period's records. The ticket names
   only ids, and trimming a name would change the schedule, so they stay until their day is deleted.
-- Should the nightly script get the reasons of the rulings that its upload made lapse? The ticket asks
-  for `lapsed_records` in the form of `GET /register`, which has them, but rule 13 keeps reasons from
-  a key. For now the rule wins: a key gets the same list with each `reason` null. It does get the rest
-  of each record, including what each system said and who ruled, which a key couldn't see before.
 
 ## Rules that must always hold
 1. It makes no difference to the merge of two records which file each came from.
@@ -28,7 +24,8 @@
 11. A ruling, once acknowledged, is what the district gets until it's replaced, withdrawn, deleted
     with its day or lapses, and every lapsed one is in the unsettled list.
 12. A request to make or withdraw rulings is saved whole or not at all.
-13. Only signed-in staff ever see a ruling's reason. It's never in the merged file or the log.
+13. Only signed-in staff ever see a ruling's reason. It's never in the merged file or the log. A key
+    gets an upload's `lapsed_records` with each `reason` null, and may see the rest of each record.
 14. An upload's `lapsed_records` has just the records whose rulings that upload made lapse, once each
     and in the register's order, or the first 100 of them.
 15. A request that's refused for its query or its body changes nothing.
