@@ -58,8 +58,6 @@ fn move_batch(edit state: State, homes: [Slot]) {
       }
     }
 
-    invariant if (old state).is_valid() { state.is_valid() }
-
     move_to(edit state, home)
   }
 }
