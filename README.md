@@ -249,4 +249,4 @@ Only tested:
   member or a revoked key depends on what was uploaded.
 - Who may remove whom, that the newest admin stays, and that every route refuses a removed admin.
 - The largest upload, and deleting the largest day, each with the longest ruling on every record.
-  test/run.py tries those on the built server.
+  test/run.py tries those, and the largest cell, on the built server.

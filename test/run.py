@@ -93,6 +93,11 @@ try:
     assert summary == {"records": 2 * MAX_ROWS, "conflicts": 2 * MAX_ROWS, "lapsed": 0, "lapsed_records": []}, summary
     assert upload(key, late_rows(range(MAX_ROWS + 1), "08:01"), [])[0] == 422
 
+    # The largest cell, whose date and status come after ten million other pieces.
+    cell = '"' + "a,a\n" * (5 * 2**20 - 200) + '2027-01-07,excused"'
+    status, body = upload(key, [], [f"s1,2027-01-07,1,absent,{cell}\n"])
+    assert status == 422 and "stray quote" in json.loads(body)["problems"][0]["message"], body
+
     server.kill()
     server.wait()
     server = start()
