@@ -200,10 +200,10 @@ Proved:
   missing, or for one of the three causes of a 409 above. A withdrawal is refused just when a record
   has no ruling. A refusal changes nothing. Otherwise each named record gets or loses its ruling, and
   nothing else changes.
-- **Lapsing.** All that an upload can do to a ruling is to make it lapse. That happens just when a
-  system's status or arrival changes or is new, and the merge then differs from the ruling. Dropping
-  an excuse's early time doesn't count as a change. It also happens when the ruling is absent and a
-  row brings an excuse.
+- **Lapsing.** All that an upload can do to a ruling is to make it lapse. That happens in just two
+  cases. Either the ruling is absent and a row brings an excuse, or a system's status or arrival changes
+  or is new, and the merge then differs from the ruling. Dropping an excuse's early time doesn't count
+  as a change.
 - **Excuses.** After an upload, a record knows of a system's excuse just if one of that system's rows
   was an excuse, or it sent none and one was known before. Rulings and withdrawals don't change that.
 - **An upload's `lapsed_records`** are just the records whose rulings it made lapse, once each and

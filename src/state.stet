@@ -7,7 +7,7 @@ import server/saved_state
 import server/store
 import ./clock { Minute }
 import ./entry { Entry }
-import ./spaces
+import ./spaces { trimmed }
 
 // The first admin's role. Each later admin has a higher one.
 pub const admin_role = 1
@@ -24,6 +24,12 @@ pub type Slot = (Date, StudentId, PeriodName)
 // Where a record belongs, if an earlier release saved it under an id with spaces at its ends. An id
 // of nothing but spaces has nowhere else to go.
 pub fn trimmed_slot(slot: Slot) -> Slot? {
+  claim match result {
+    some(home) =>
+      home.0 == slot.0 and home.1 == trimmed(slot.1) and home.2 == slot.2 and home != slot
+    none => trimmed(slot.1) == slot.1 or not (1 <= trimmed(slot.1).size <= 100)
+  }
+
   (date, student, period) = slot
   id = spaces.trim(student)
   if id == student { none } else { (date, try StudentId.of(id), period) }
