@@ -1,9 +1,7 @@
 # Notes
 
 ## Open questions about the spec
-- Should an old period's name be trimmed too? Release 03f0195 also let a schedule have a name with a
-  no-break space at its end, and no upload or ruling can reach that period's records. The ticket names
-  only ids, and trimming a name would change the schedule, so they stay until their day is deleted.
+None.
 
 ## Rules that must always hold
 1. It makes no difference to the merge of two records which file each came from.
@@ -85,8 +83,9 @@
 - A ruling stands when all that an upload changes is to drop an excuse's early time, which an old
   release had saved.
 - A lapsed ruling never stands again, even if the rows change back or the systems catch up later.
-- A ruling's status is in lower case. Its arrival is read as in an upload, so `8:10` and `08:10:30` are
-  08:10. A ruling of late with no arrival reports none, even if a system has one.
+- A ruling's status is in lower case. Its arrival may be written as `8:10` or `08:10:30`, which are both
+  08:10. Unlike an export's, it can't be empty or have spaces around it. A ruling of late with no
+  arrival reports none, even if a system has one.
 - A ruling's reason is kept as it was sent, with any spaces around it.
 - In a ruling or a withdrawal, an id or a period that's blank or too long gets 400, and a repeated
   period counts toward the 100. As a list's `student`, such an id gives an empty list, even `student=`.

@@ -154,7 +154,17 @@ students. Past that it gets 422, so ask for fewer days.
 - **A present row's time is believed,** even if it's 00:00 or on the 12-hour clock. So `present,1:20`
   cancels the other system's `late,13:20`. That's listed as a conflict.
 - **Ids that only look alike are different students.** `Zoë` is two students if one system writes its
-  accent as a separate character, and then one's excuse doesn't cover the other's absence.
+  accent as a separate character, and then one's excuse doesn't cover the other's absence. An invisible
+  direction mark (U+200E) beside an id makes a second student too.
+- **The server can't tell which system a file came from.** It accepts the same file as both exports,
+  and it accepts the merged file as an export. Either replaces what that system had said.
+- **An `Idempotency-Key` is good for one upload.** Any upload under a key that its sender has used in
+  the past day gets 409 `already_done` and isn't saved, even if its rows are different. Only a file
+  that can't be read gets its own refusal first. So send a correction under a new key.
+- **A ruling is accepted even if its record has changed since the member looked.** It then stands,
+  though the same upload would have made it lapse a moment later.
+- **An old period's name isn't trimmed.** Release 03f0195 let a name end in a no-break space. No upload
+  or ruling can reach that period's records, and they stay until their day is deleted.
 - **The first start on data from before rulings reads every record,** to list the unsettled ones. That
   takes about three seconds for a year of 2,000 students. Once there's a ruling, or an excuse that
   another row of its file outranks, a release from before those won't start on the data.
