@@ -4,10 +4,11 @@
 None.
 
 ## Rules that must always hold
+The last section of README.md says where an earlier release's data falls short of these.
+
 1. It makes no difference to the merge of two records which file each came from.
 2. Whatever the order of rulings and uploads, nobody is reported absent while a system's newest rows for
-   that student-period include an excuse, even beside other rows. A record that an earlier release
-   merged from several rows may not know of its excuse until it's uploaded again.
+   that student-period include an excuse, even beside other rows.
 3. Whatever the order of rulings and uploads, two late records give the earlier arrival. Late minutes
    are the reported arrival minus the period's start in the schedule in force that day, and are never
    negative.
@@ -55,12 +56,6 @@ None.
 - The earliest arrival in either system is kept, whatever its row's status. An absent row's time isn't
   an arrival, and nor is an excused row's that's before the period's start, so both are dropped. A
   present row's time before the start makes a late student present.
-- A record that was saved with an excuse's early time stays as it is, until either system uploads that
-  student-period again. But if one file had both that excuse and a late row, they were saved as that
-  system's `present`, which only a new row from the same system replaces.
-- An old record moves whichever end of its id has a space, and whichever kind it is. It keeps an
-  excuse's early time unless it's merged with another record. If the move can't be saved, as on a full
-  disk, the server doesn't start.
 - If one file has a student-period twice, its rows are merged by the same precedence.
 - Seconds in a time are dropped. A late arrival in the period's first minute is 0 minutes late.
 - A late row may have no arrival. If neither system has one, the late minutes are empty.
@@ -80,8 +75,6 @@ None.
   which has no arrival, lapses when the systems change to `present,07:55`.
 - An excuse that another row of its file outranks isn't shown in the lists, and makes no conflict. Its
   coming or going makes no ruling lapse, except that a ruling of absent lapses when it comes.
-- A ruling stands when all that an upload changes is to drop an excuse's early time, which an old
-  release had saved.
 - A lapsed ruling never stands again, even if the rows change back or the systems catch up later.
 - A ruling's status is in lower case. Its arrival may be written as `8:10` or `08:10:30`, which are both
   08:10. Unlike an export's, it can't be empty or have spaces around it. A ruling of late with no
@@ -99,6 +92,4 @@ None.
 - One server is one school, and nobody can sign themselves up.
 - A key belongs to the school, and works until it's revoked. Making one needs an admin's password. It
   can upload and can download the merged file, and nothing else.
-- Among admins who were added by a release that couldn't remove them, which is the earlier goes by the
-  server's clock at the time. Any admin who has been added since is later, whatever the clock says.
 - To replace a member's forgotten password, the admin removes them and adds them again.

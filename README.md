@@ -163,17 +163,6 @@ students. Past that it gets 422, so ask for fewer days.
   that can't be read gets its own refusal first. So send a correction under a new key.
 - **A ruling is accepted even if its record has changed since the member looked.** It then stands,
   though the same upload would have made it lapse a moment later.
-- **An old period's name isn't trimmed.** Release 03f0195 let a name end in a no-break space. No upload
-  or ruling can reach that period's records, and they stay until their day is deleted.
-- **The first start on data from before rulings reads every record,** to list the unsettled ones. That
-  takes about three seconds for a year of 2,000 students. Once there's a ruling, or an excuse that
-  another row of its file outranks, a release from before those won't start on the data.
-- **Old records under an id with spaces at its ends move to the trimmed id when the server starts.**
-  Release 03f0195 saved such ids. Where the trimmed id already has the same system's record, that one
-  stays, even if the old one was an excuse. Otherwise several from one system merge as rows of one
-  file do, and a ruling on the trimmed id lapses as it would for an upload. An id of nothing but spaces
-  stays as it is. The first start reads every record once, and moving takes about 40 seconds for each
-  million that need it. If it's stopped, the next start goes on.
 
 ## What's proved, and what's tested
 
@@ -183,8 +172,6 @@ The proofs cover the steps below, for all inputs. They share these gaps:
   three lists show.
 - They take the store library's word for how its tables behave, and don't promise that a request
   finishes, or fits the limits on size.
-- They don't mend what an earlier release saved. A record may still have an excuse's early time, or
-  not know of an excuse that another row outranked, until it's uploaded again.
 
 Proved:
 
@@ -230,9 +217,6 @@ Proved:
   student, date, period, reported status and arrival, and late minutes, apart from any `'` that's added
   to guard a formula. The order of the lines, and that only a file that's too large is refused, are
   only tested.
-- **Moving old records.** Each student-period still has a record afterward, where it was or under its
-  trimmed id. Nothing changes but the records that leave an untrimmed id, and those that they join. That
-  every such record moves, and what it's merged into, are only tested.
 - **Routes.** Each one but `POST /login` and `GET /healthz` is declared to need a session or a key.
   None moves or drops a period on a day that has records, or removes a record for anyone but an admin,
   unless its id is untrimmed and the trimmed id has a record.
@@ -260,3 +244,37 @@ Only tested:
 - Who may remove whom, that the newest admin stays, and that every route refuses a removed admin.
 - The largest upload, and deleting the largest day, each with the longest ruling on every record.
   test/run.py tries those, and the largest cell, on the built server.
+
+## Data from an earlier release
+
+A new school can skip this section.
+
+**The first start takes longer,** since it reads every record. That's about three seconds for a year of
+2,000 students. Once there's a ruling, or an excuse that another row of its file outranks, a release
+from before those won't start on the data.
+
+**Records under an id with spaces at its ends move to the trimmed id when the server starts.** Release
+03f0195 saved such ids. The move covers any kind of space at either end, but an id of nothing but
+spaces stays as it is.
+
+- Where the trimmed id already has the same system's record, that one stays, even if the old one was an
+  excuse. Otherwise, several from one system merge as the rows of one file do, and a ruling on the
+  trimmed id lapses as it would for an upload.
+- Moving takes about 40 seconds for each million records. If it's stopped, the next start goes on. If
+  it can't be saved, as on a full disk, the server doesn't start.
+- It's proved that each student-period still has a record afterward, and that no unrelated record
+  changes. That every such record moves, what it's merged into and crashes during the move are only
+  tested.
+
+**These limits remain,** and the proofs don't mend them:
+
+- **An old period's name isn't trimmed.** Release 03f0195 let a name end in a no-break space. No upload
+  or ruling can reach that period's records, and they stay until their day is deleted.
+- **An old record may not know of an excuse** that another row of its file outranked. It can be ruled
+  absent until that file is uploaded again.
+- **An old record may have an excuse's time from before the period's start.** The time is dropped when
+  either system uploads that student-period again, or when the move merges it with another record.
+  That alone makes no ruling lapse. But if one file had both that excuse and a late row, they were
+  saved as that system's `present`, which only a new row from the same system replaces.
+- **Admins from before admins could be removed** are ordered by the server's clock at the time that
+  each was added. Any admin who has been added since is later, whatever the clock says.
