@@ -1,13 +1,27 @@
 # Attendance Export Merger
 
-An HTTP service for one school. It takes the CSV exports of the teachers' class registers and of the
-front desk's sign-in log, merges them for each student and period, and stores the result. It lists
-the records where the two systems conflict, lets the office settle them, and serves the merged file
-for the district's report.
+A school keeps attendance in two systems, the teachers' class registers and the front desk's sign-in
+log, and the two often disagree. This HTTP service takes both systems' CSV exports, and merges them
+into one record for each student, date and period. It lists the records where the systems conflict,
+lets the office settle them, and serves the merged file for the district's report. One server is for
+one school.
 
-Statuses win in the order late, present, excused, absent, and the earliest recorded arrival is kept.
-An absent row's time isn't an arrival, and nor is an excused row's from before the period's start.
-NOTES.md has the details.
+## How records are merged
+
+- **Statuses win in the order late, present, excused, absent.** So an excuse beats an absence, but it
+  doesn't cancel a late arrival.
+- **The earliest arrival is kept,** whatever its row's status, and late minutes are counted from the
+  period's start. A present row's time from before the start makes a late student present. An absent
+  row's time isn't an arrival, and nor is an excused row's from before the start.
+- **Staff enter the bell schedules** that say when each period starts. An upload is refused if a row's
+  period isn't in its day's schedule, or a late row's arrival is before the period's start.
+- **Each system's newest record replaces its own older one,** and is then merged with the other
+  system's. A record stays if a later export leaves its row out. To remove it, the admin deletes the
+  day, which is then uploaded again.
+- **A conflict** is a record that both systems have, where they give different statuses, or both say
+  late with different times.
+
+NOTES.md lists the rules that must always hold, and the finer points.
 
 ## Running it
 
@@ -138,8 +152,8 @@ body. There's no way to delete one student's records.
 An export is UTF-8 CSV with the columns `student`, `date`, `period`, `status` and `arrival` (or
 `arrival time`), in any order. Dates look like 2027-01-07, and times are on the 24-hour clock. A file
 can have 50,000 rows, and an upload 20 MiB. A day can have 100,000 records, and an upload that would
-give it more gets 409 and saves nothing. One download can be 128 MiB, which is over a year for 2,000
-students. Past that it gets 422, so ask for fewer days.
+give it more gets 409 and saves nothing. There can be 5,000 schedules. One download can be 128 MiB,
+which is over a year for 2,000 students. Past that it gets 422, so ask for fewer days.
 
 ## Limits to know about
 
@@ -157,7 +171,8 @@ students. Past that it gets 422, so ask for fewer days.
   accent as a separate character, and then one's excuse doesn't cover the other's absence. An invisible
   direction mark (U+200E) beside an id makes a second student too.
 - **The server can't tell which system a file came from.** It accepts the same file as both exports,
-  and it accepts the merged file as an export. Either replaces what that system had said.
+  and it accepts the merged file as an export. Either replaces what that system had said. If two files
+  are sent the wrong way round, their records stay under the wrong system until that day is deleted.
 - **An `Idempotency-Key` is good for one upload.** Any upload under a key that its sender has used in
   the past day gets 409 `already_done` and isn't saved, even if its rows are different. Only a file
   that can't be read gets its own refusal first. So send a correction under a new key.
