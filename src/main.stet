@@ -43,7 +43,7 @@ fn sign_in(request: http.SignInRequest) -> auth.SignIn<Text> {
 // One upload can rewrite 100,000 records, each with its ruling.
 const store_options = saved_state.Options { max_change_bytes: 256 << 20 }
 
-fn main() {
+pub fn main() {
   system.private_file_modes()  // so that this machine's other users can't read what it saves
   host = settings.host("HOST") else "127.0.0.1"
   port = settings.port("PORT") else 8080

@@ -14,28 +14,18 @@ import server/two_worlds
 import ./entry { Source }
 import ./export_file
 import ./state { State }
-import ./upload
+import ./upload as merging
 import ./model { Day, Line, lines_for, Model, Pupil, Said, Start, time_cell }
+import ./scenes/helpers {
+  about, admin_settings, counts_in, csv_lines_in, delayed_periods, desks_rows, export_part,
+  first_period, form_of, header, hire, is_409_saying, lapsed_in, log_in, longer_day, merged_rows,
+  new_script, open_school, records_in, rule, send_form, set_schedule, teachers_rows, try_log_in,
+  upload, usual_periods, with_server, withdraw,
+}
 
 with scenarios
 
-const admin_settings: [Str] = ["ADMIN_NAME=admin", "ADMIN_PASSWORD=admin password"]
-
-fn with_server(scene: fn()) { scenarios.run(main, settings: admin_settings, scene) }
-
-fn try_log_in(name: Str) -> Reply {
-  anonymous().post("/login", "name={name}&password={name}+password", :form)
-}
-
-fn log_in(name: Str) -> TestClient { as_user(name).with_login(try_log_in(name)) }
-
 // Schedules
-
-const usual_periods = `[{"name":"1","start":"08:00"},{"name":"2","start":"09:00"}]`
-
-fn set_schedule(client: TestClient, from: Str, periods: Str) -> Reply {
-  client.put("/schedules/{from}", "\{\"periods\":{periods}}")
-}
 
 test "a schedule survives a crash" {
   with_server(() => {
@@ -71,61 +61,13 @@ test "a schedule that makes no sense is refused" {
 
 // Uploads
 
-const header = "student,date,period,status,arrival\n"
-
-// Logs the admin in, and sets the usual schedule from the start of 2027.
-fn open_school() -> TestClient {
-  admin = log_in("admin")
-  expect set_schedule(admin, "2027-01-01", usual_periods).status() == 200
-  admin
+fn send_parts(client: TestClient, parts: [multipart.Part]) -> Reply {
+  send_form(client, multipart.encode(parts))
 }
 
 fn send_files(client: TestClient, files: [(Text, Text)]) -> Reply {
-  var parts = List<multipart.Part>()
-  for (field, rows) in files { parts.push(:file(field, "export.csv", "text/csv", rows)) }
-  send_form(client, parts)
+  send_parts(client, files.map(((field, content)) => export_part(field, content)))
 }
-
-fn send_form(client: TestClient, parts: [multipart.Part]) -> Reply {
-  form = multipart.encode(parts)
-  client.with_header("content-type", form.content_type)
-    .call_with_bytes("POST", "/uploads", form.body)
-}
-
-fn upload(client: TestClient, register_rows: Str, desk_rows: Str) -> Reply {
-  send_files(client, [
-    ("class_register", header + register_rows),
-    ("front_desk", header + desk_rows),
-  ])
-}
-
-// A page of records, each as its student, period, status and late minutes.
-fn records_in(page: Reply, list: Str = "records") -> List<Text> {
-  List.filled_by(page.int_at("{list}.size"), i => {
-    words = ["student", "period", "status"].map(field => page.text_at("{list}.{i}.{field}"))
-    "{words.join(" ")} {page.json_at("{list}.{i}.late_minutes")}"
-  })
-}
-
-fn lapsed_in(reply: Reply) -> List<Text> { records_in(reply, "lapsed_records") }
-
-fn counts_in(reply: Reply) -> (Int, Int, Int) {
-  (reply.int_at("records"), reply.int_at("conflicts"), reply.int_at("lapsed"))
-}
-
-const teachers_rows = """
-  s1,2027-01-07,1,absent,
-  s2,2027-01-07,1,late,08:15
-  s2,2027-01-07,2,present,
-  s3,2027-01-07,1,absent,
-  """
-
-const desks_rows = """
-  s4,2027-01-07,2,late,09:30
-  s2,2027-01-07,1,late,08:12
-  s1,2027-01-07,1,excused,
-  s3,2027-01-07,1,absent,
-  """
 
 test "two exports are merged, whichever is which" {
   (first, second) = each((teachers_rows, desks_rows), (desks_rows, teachers_rows))
@@ -184,13 +126,9 @@ test "a file that isn't UTF-8 is refused, and the line with the bad byte is name
   lines = ["{header.trim()},name", "s1,2027-01-07,1,absent,,Ann", "s2,2027-01-07,1,absent,,Jos"]
   with_server(() => {
     admin = open_school()
-    refusal = send_form(admin, [
-      :file("class_register", "export.csv", "text/csv", concat([
-        lines.join(line_end),
-        [0xe9],
-        line_end,
-      ])),
-      :file("front_desk", "export.csv", "text/csv", header + desks_rows),
+    refusal = send_parts(admin, [
+      export_part("class_register", concat([lines.join(line_end), [0xe9], line_end])),
+      export_part("front_desk", header + desks_rows),
     ])
     expect refusal.status() == 422 and refusal.int_at("problems.size") == 1
     expect refusal.text_at("problems.0.file") == "class_register"
@@ -250,11 +188,11 @@ test "a third export that's sent as a text field is refused, and not left out" {
     admin = open_school()
     for (field, status) in [("front_desk", 400), ("class_register", 400), ("submit", 200)] {
       parts: List<multipart.Part> = [
-        :file("class_register", "export.csv", "text/csv", header),
-        :file("front_desk", "export.csv", "text/csv", header),
+        export_part("class_register", header),
+        export_part("front_desk", header),
         :field(field, header + desks_rows),
       ]
-      expect send_form(admin, parts).status() == status
+      expect send_parts(admin, parts).status() == status
     }
   })
 }
@@ -418,15 +356,6 @@ test "the merged file has each student-period once, however often it's uploaded"
   })
 }
 
-// Turns each `student,status,arrival` into a row for period 1 of 2027-01-07.
-fn first_period(rows: [Text]) -> Text {
-  rows.map(row => "{row.replace_first(",", ",2027-01-07,1,")}\n").join("")
-}
-
-fn merged_rows(client: TestClient) -> Text {
-  client.get("/register.csv").body.lines()[1..].map(line => "{line}\n").join("")
-}
-
 test "an excuse's time before the period's start isn't an arrival, whichever file has it" {
   teachers = first_period(["s1,late,08:20", "s2,absent,", "s3,late,"])
   desk = first_period(["s1,excused,00:00", "s2,excused,00:00", "s3,excused,07:59"])
@@ -482,9 +411,6 @@ test "the merged file quotes commas, keeps leading zeros and defuses formulas" {
 
 // Changing a schedule
 
-const delayed_periods = `[{"name":"1","start":"08:10"},{"name":"2","start":"09:10"}]`
-const longer_day: Text = usual_periods.replace("]", `,{"name":"3","start":"10:00"}]`)
-
 test "each day's late minutes come from the schedule in force on that day" {
   with_server(() => {
     admin = open_school()
@@ -517,10 +443,6 @@ test "a period can't be moved or dropped on a day that has records" {
   })
 }
 
-fn is_blocked_by(reply: Reply, date: Str) -> Bool {
-  reply.status() == 409 and reply.text_at("message").contains(date)
-}
-
 test "a refused change of schedule names the earliest day that's in the way" {
   with_server(() => {
     admin = open_school()
@@ -528,12 +450,12 @@ test "a refused change of schedule names the earliest day that's in the way" {
     expect upload(admin, rows, "").status() == 200
     moved = `[{"name":"1","start":"08:30"}]`
     for date in ["2072-01-07", "2072-03-01"] {
-      expect is_blocked_by(set_schedule(admin, "2027-02-01", moved), date)
+      expect is_409_saying(set_schedule(admin, "2027-02-01", moved), date)
       expect admin.delete("/register/{date}").status() == 204
     }
 
     expect set_schedule(admin, "2027-02-01", moved).status() == 200
-    expect is_blocked_by(admin.delete("/schedules/2027-01-01"), "2027-01-07")
+    expect is_409_saying(admin.delete("/schedules/2027-01-01"), "2027-01-07")
   })
 }
 
@@ -545,12 +467,12 @@ test "a refused late start names all the days in the way, and says how to spare 
     expect upload(admin, rows.join(""), "").status() == 200
     first = set_schedule(admin, "2027-01-05", late_start)
     for words in ["2027-01-05", "2027-01-07", "loses its rulings", "can be spared"] {
-      expect is_blocked_by(first, words)
+      expect is_409_saying(first, words)
     }
 
     expect set_schedule(admin, "2027-01-06", usual_periods).status() == 200
     second = set_schedule(admin, "2027-01-05", late_start)
-    expect is_blocked_by(second, "2027-01-05") and is_blocked_by(second, "loses its rulings")
+    expect is_409_saying(second, "2027-01-05") and is_409_saying(second, "loses its rulings")
     expect second.body.count("2027-") == 1 and not second.body.contains("spare")
 
     expect admin.delete("/register/2027-01-05").status() == 204
@@ -596,12 +518,6 @@ test "an upload that races with a new schedule agrees with the schedule that sta
 
 // Staff
 
-// Returns the new member's id.
-fn hire(admin: TestClient, name: Str) -> Text {
-  new = json.object().put("name", name).put("password", "{name} password").finish()
-  admin.post("/staff", new).text_at("id")
-}
-
 test "staff can work until the admin removes them" {
   with_server(() => {
     admin = open_school()
@@ -638,15 +554,6 @@ test "a new password needs the old one, and ends the old sessions" {
 
 // District scripts
 
-// Returns a client that sends a new key, and that key's id.
-fn new_script(admin: TestClient, label: Str) -> (TestClient, Text) {
-  made = admin.post(
-    "/keys",
-    json.object().put("label", label).put("password", "admin password").finish(),
-  )
-  (as_user(label).with_header("authorization", "Bearer {made.text_at("key")}"), made.text_at("id"))
-}
-
 test "a script uploads and downloads with a key, until it's revoked" {
   with_server(() => {
     admin = open_school()
@@ -674,35 +581,6 @@ test "a key needs the admin's password, and outlasts a change of it" {
 }
 
 // Rulings
-
-// The day is in January 2027, and `periods` are parted by spaces.
-fn about(student: Str, periods: Str, day: Int) -> json.Writer {
-  json.object()
-    .put("student", student)
-    .put("date", "2027-01-0{day}")
-    .put("periods", periods.words().map(name => "{name}"))
-}
-
-// `said` is a status, or a status and an arrival, as in "late 08:10".
-fn rule(
-  client: TestClient,
-  student: Str,
-  periods: Str,
-  said: Str,
-  reason: Str = "A note",
-  day: Int = 7,
-) -> Reply {
-  (status, arrival) = said.cut(' ')
-  body = about(student, periods, day).put("status", status).put("reason", reason)
-  client.post(
-    "/rulings",
-    if arrival is some(time) { body.put("arrival", time).finish() } else { body.finish() },
-  )
-}
-
-fn withdraw(client: TestClient, student: Str, periods: Str, day: Int = 7) -> Reply {
-  client.post("/rulings/withdraw", about(student, periods, day).finish())
-}
 
 // Each row is for period 1, but for s4's second.
 fn upload_disputes(client: TestClient) -> Reply {
@@ -802,7 +680,7 @@ test "a refused ruling changes nothing" {
       ("s4", "1 2", "late 08:30", "period 2, the arrival is before"),
       ("s6", "1 2", "absent", "period 2, a system excuses"),
     ] {
-      expect is_blocked_by(rule(ann, student, periods, said), why)
+      expect is_409_saying(rule(ann, student, periods, said), why)
     }
 
     // A missing record comes before an objection, and a bad field before both.
@@ -944,7 +822,7 @@ test "an excuse beside another row of its file stops a ruling of absent, until i
       if round == 2 { expect upload(admin, teachers, "").status() == 200 }
       expect merged_rows(admin) == first_period(["s1,present,,", "s2,late,08:20,20"])
       for student in ["s1", "s2"] {
-        expect is_blocked_by(rule(admin, student, "1", "absent"), "a system excuses")
+        expect is_409_saying(rule(admin, student, "1", "absent"), "a system excuses")
       }
     }
 
@@ -1132,19 +1010,13 @@ test "of two uploads that race to make the same rulings lapse, just one lists th
   })
 }
 
-// A repeat has to be the same byte for byte, so this doesn't use `upload`.
+// A repeat has to be the same byte for byte, and each new form has a boundary of its own.
 test "a key can't get a member's reply by repeating their upload and its idempotency key" {
-  form = multipart.encode([
-    :file("class_register", "export.csv", "text/csv", header),
-    :file("front_desk", "export.csv", "text/csv", header + first_period(["s1,present,"])),
-  ])
+  form = form_of("", first_period(["s1,present,"]))
   with_server(() => {
     Office { ann, script, .. } = office_with_excuses()
     replies = [ann, ann, script].map(client => {
-      client
-        .with_header("idempotency-key", "tonight")
-        .with_header("content-type", form.content_type)
-        .call_with_bytes("POST", "/uploads", form.body)
+      send_form(client.with_header("idempotency-key", "tonight"), form)
     })
 
     expect replies[0].contains("A note") and replies[1].text_at("error") == "already_done"
@@ -1327,7 +1199,7 @@ test "an admin who races with their removal adds nothing after it, and can't str
 fn save_as_old_release(edit state: State, source: Source, file: Str) {
   var rows = export_file.read(source, file).rows
   for edit row in rows { row.slot.1 = row.slot.1.replace("~", "\u{a0}") }
-  _ = upload.apply(edit state, rows) catch _ { panic("an old upload was refused") }
+  _ = merging.apply(edit state, rows) catch _ { panic("an old upload was refused") }
 }
 
 fn old_release() {
@@ -1425,11 +1297,7 @@ fn school_with_a_ruling() -> TestClient {
 
 // Sends a good upload, in which s3 is absent, to this address.
 fn upload_to(client: TestClient, target: Str) -> Reply {
-  form = multipart.encode([
-    :file("class_register", "export.csv", "text/csv", header + first_period(["s3,absent,"])),
-    :file("front_desk", "export.csv", "text/csv", header),
-  ])
-  client.with_header("content-type", form.content_type).call_with_bytes("POST", target, form.body)
+  send_form(client, form_of(first_period(["s3,absent,"]), ""), target)
 }
 
 test "a try at deleting one student or one period, or at a dry run, changes nothing" {
@@ -1580,15 +1448,6 @@ type Action =
   | start_on_old_records(OldLines, OldLines)
 
 type Actions = List<Action> where it.size <= 14
-
-// A page of records, as the merged file would have them.
-fn csv_lines_in(page: Reply, list: Str = "records") -> List<Text> {
-  fields = ["student", "date", "period", "status", "arrival", "late_minutes"]
-  List.filled_by(page.int_at("{list}.size"), i => {
-    cells = fields.map(field => page.json_at("{list}.{i}.{field}"))
-    cells.join(",").replace(`"`, "").replace("null", "")
-  })
-}
 
 fn act(admin: TestClient, edit model: Model, action: Action) {
   match action {
