@@ -17,10 +17,10 @@ import ./state { State }
 import ./upload as merging
 import ./model { Day, Line, lines_for, Model, Pupil, Said, Start, time_cell }
 import ./scenes/helpers {
-  about, admin_settings, counts_in, csv_lines_in, delayed_periods, desks_rows, export_part,
-  first_period, form_of, header, hire, is_409_saying, lapsed_in, log_in, longer_day, merged_rows,
-  new_script, open_school, records_in, rule, send_form, set_schedule, teachers_rows, try_log_in,
-  upload, usual_periods, with_server, withdraw,
+  about, admin_settings, counts_in, delayed_periods, desks_rows, export_part, first_period, form_of,
+  header, hire, is_409_saying, lapsed_in, log_in, longer_day, merged_rows, new_script, open_school,
+  records_in, rule, send_form, set_schedule, teachers_rows, try_log_in, upload, usual_periods,
+  with_server, withdraw,
 }
 
 with scenarios
@@ -76,11 +76,11 @@ test "two exports are merged, whichever is which" {
     expect upload(admin, first, second).body
       == `{"records":5,"conflicts":2,"lapsed":0,"lapsed_records":[]}`
     expect records_in(admin.get("/register")) == [
-      "s1 1 excused null",
-      "s2 1 late 12",
-      "s2 2 present null",
-      "s3 1 absent null",
-      "s4 2 late 30",
+      "s1,2027-01-07,1,excused,,",
+      "s2,2027-01-07,1,late,08:12,12",
+      "s2,2027-01-07,2,present,,",
+      "s3,2027-01-07,1,absent,,",
+      "s4,2027-01-07,2,late,09:30,30",
     ]
   })
 }
@@ -90,7 +90,7 @@ test "a no-break space after a student's id doesn't hide their excuse" {
     admin = open_school()
     expect upload(admin, "s1,2027-01-07,1,absent,", "s1\u{a0},2027-01-07,1,excused,").status()
       == 200
-    expect records_in(admin.get("/register")) == ["s1 1 excused null"]
+    expect records_in(admin.get("/register")) == ["s1,2027-01-07,1,excused,,"]
   })
 }
 
@@ -102,7 +102,8 @@ test "the register is read by days and in pages" {
     path = "/register?from=2027-01-05&to=2027-01-06&limit=1"
     first = admin.get(path)
     second = admin.get("{path}&cursor={first.text_at("next")}")
-    expect records_in(first) + records_in(second) == ["s5 1 absent null", "s6 1 absent null"]
+    expect records_in(first) + records_in(second)
+      == ["s5,2027-01-05,1,absent,,", "s6,2027-01-06,1,absent,,"]
     expect second.json_at("next") == "null"
     expect admin.get("/register?from=2027-01-06&to=2027-01-05").status() == 400
     expect admin.get("/register?from=monday").status() == 400
@@ -207,7 +208,8 @@ test "uploads at the same time don't lose each other's records" {
 
     expect statuses == [200, 200]
     records = records_in(admin.get("/register"))
-    expect records.size == 5 and records[..2] == ["s1 1 excused null", "s2 1 late 12"]
+    expect records.size == 5
+      and records[..2] == ["s1,2027-01-07,1,excused,,", "s2,2027-01-07,1,late,08:12,12"]
   })
 }
 
@@ -238,8 +240,9 @@ test "whatever fails, a correction is saved whole or not at all, and outlasts a 
     start([])
     saved = (records_in(admin.get("/register")), records_in(admin.get("/conflicts")))
     var corrected = copy before.0
-    corrected[3] = "s3 1 late 3"
-    is_whole = saved.0 == corrected and saved.1 == ["s2 1 late 12", "s3 1 late 3"]
+    corrected[3] = "s3,2027-01-07,1,late,08:03,3"
+    is_whole = saved.0 == corrected
+      and saved.1 == ["s2,2027-01-07,1,late,08:12,12", "s3,2027-01-07,1,late,08:03,3"]
     expect is_whole or (saved == before and reply.end is not :status(200))
   })
 }
@@ -251,7 +254,7 @@ test "a conflict shows both systems' records, until a correction settles it" {
     admin = open_school()
     expect upload(admin, teachers_rows, desks_rows).status() == 200
     conflicts = admin.get("/conflicts?from=2027-01-07&to=2027-01-07")
-    expect records_in(conflicts) == ["s1 1 excused null", "s2 1 late 12"]
+    expect records_in(conflicts) == ["s1,2027-01-07,1,excused,,", "s2,2027-01-07,1,late,08:12,12"]
     expect conflicts.text_at("records.1.arrival") == "08:12"
     expect conflicts.json_at("records.1.class_register") == `{"status":"late","arrival":"08:15"}`
     expect conflicts.json_at("records.1.front_desk") == `{"status":"late","arrival":"08:12"}`
@@ -259,10 +262,10 @@ test "a conflict shows both systems' records, until a correction settles it" {
     expect admin.get("/conflicts?to=2027-01-06").int_at("records.size") == 0
 
     next = admin.get("/conflicts?limit=1").text_at("next")
-    expect records_in(admin.get("/conflicts?cursor={next}")) == ["s2 1 late 12"]
+    expect records_in(admin.get("/conflicts?cursor={next}")) == ["s2,2027-01-07,1,late,08:12,12"]
 
     expect upload(admin, "s1,2027-01-07,1,excused,", "").status() == 200
-    expect records_in(admin.get("/conflicts")) == ["s2 1 late 12"]
+    expect records_in(admin.get("/conflicts")) == ["s2,2027-01-07,1,late,08:12,12"]
   })
 }
 
@@ -282,11 +285,12 @@ test "the few conflicts that need a person are listed apart from the rest, in fu
     path = "/unsettled?from=2027-01-08&limit=2"
     first = admin.get(path)
     second = admin.get("{path}&cursor={first.text_at("next")}")
-    expect records_in(first) == ["t0001 1 present null", "t1500 1 present null"]
-    expect records_in(second) == ["t3000 1 present null"] and second.json_at("next") == "null"
-    expect records_in(admin.get("{path}&student=t1500")) == ["t1500 1 present null"]
+    expect records_in(first) == ["t0001,2027-01-08,1,present,,", "t1500,2027-01-08,1,present,,"]
+    expect records_in(second) == ["t3000,2027-01-08,1,present,,"]
+      and second.json_at("next") == "null"
+    expect records_in(admin.get("{path}&student=t1500")) == ["t1500,2027-01-08,1,present,,"]
     expect records_in(admin.get("{path}&student=t0002")).is_empty()
-    expect records_in(admin.get("/unsettled?to=2027-01-07")) == ["s1 1 present null"]
+    expect records_in(admin.get("/unsettled?to=2027-01-07")) == ["s1,2027-01-07,1,present,,"]
   })
 }
 
@@ -298,8 +302,8 @@ test "a list can be narrowed to one student, who is matched as in an upload" {
     expect upload(admin, teachers_rows, desks_rows).status() == 200
     for id in ["s2", "%20s2%C2%A0"] {
       expect records_in(admin.get("/register?student={id}"))
-        == ["s2 1 late 12", "s2 2 present null"]
-      expect records_in(admin.get("/conflicts?student={id}")) == ["s2 1 late 12"]
+        == ["s2,2027-01-07,1,late,08:12,12", "s2,2027-01-07,2,present,,"]
+      expect records_in(admin.get("/conflicts?student={id}")) == ["s2,2027-01-07,1,late,08:12,12"]
     }
 
     for id in ["S2", "s", "s9", "", "%20", "s".repeat(101)] {
@@ -321,8 +325,9 @@ test "one student's records are read by days and in pages" {
     path = "/register?student=s1&from=2027-01-05&to=2027-01-07&limit=2"
     first = admin.get(path)
     second = admin.get("{path}&cursor={first.text_at("next")}")
-    expect records_in(first) == ["s1 1 late 5", "s1 1 late 6"]
-    expect records_in(second) == ["s1 1 late 7"] and second.json_at("next") == "null"
+    expect records_in(first) == ["s1,2027-01-05,1,late,08:05,5", "s1,2027-01-06,1,late,08:06,6"]
+    expect records_in(second) == ["s1,2027-01-07,1,late,08:07,7"]
+      and second.json_at("next") == "null"
     expect admin.get("/register?student=s1&from=2027-01-06&to=2027-01-05").status() == 400
   })
 }
@@ -418,7 +423,10 @@ test "each day's late minutes come from the schedule in force on that day" {
     expect set_schedule(admin, "2027-01-07", usual_periods).status() == 200
     rows = [5, 6, 7].map(day => "s{day},2027-01-0{day},1,late,08:15\n").join("")
     expect upload(admin, rows, "").status() == 200
-    expect records_in(admin.get("/register")) == ["s5 1 late 15", "s6 1 late 5", "s7 1 late 15"]
+    expect records_in(admin.get("/register")) == [
+      "s5,2027-01-05,1,late,08:15,15", "s6,2027-01-06,1,late,08:15,5",
+      "s7,2027-01-07,1,late,08:15,15",
+    ]
   })
 }
 
@@ -494,9 +502,9 @@ test "an upload that races with deleting its day and moving its period stays who
     expect (statuses[0], statuses[1], statuses[2]) is (200, 204, 200 | 409)
     records = records_in(admin.get("/register"))
     kept: List<Text> = if statuses[2] == 200 {
-      ["s1 1 late 5", "s2 1 late 10"]
+      ["s1,2027-01-07,1,late,08:15,5", "s2,2027-01-07,1,late,08:20,10"]
     } else {
-      ["s1 1 late 15", "s2 1 late 20"]
+      ["s1,2027-01-07,1,late,08:15,15", "s2,2027-01-07,1,late,08:20,20"]
     }
 
     expect records == kept or records.is_empty()  // It's empty if the delete came after the upload.
@@ -624,13 +632,14 @@ const settled_rows = """
 test "before any ruling, the conflicts that need a person are unsettled" {
   with_server(() => {
     ann = office_with_disputes().ann
-    expect records_in(ann.get("/unsettled")) == ["s1 1 present null", "s5 1 late 30"]
+    expect records_in(ann.get("/unsettled"))
+      == ["s1,2027-01-07,1,present,07:55,", "s5,2027-01-07,1,late,08:30,30"]
     listed = ann.get("/register?student=s4")
-    expect records_in(listed) == ["s4 1 absent null", "s4 2 absent null"]
+    expect records_in(listed) == ["s4,2027-01-07,1,absent,,", "s4,2027-01-07,2,absent,,"]
     expect listed.json_at("records.0.ruling") == "null"
       and listed.json_at("records.1.ruling") == "null"
     expect records_in(ann.get("/register?student=S4")).is_empty()
-    expect records_in(ann.get("/conflicts?student=s2")) == ["s2 1 excused null"]
+    expect records_in(ann.get("/conflicts?student=s2")) == ["s2,2027-01-07,1,excused,,"]
   })
 }
 
@@ -641,7 +650,7 @@ test "a ruling's reply has its records, with who ruled, when and why" {
     now = time.format_ms(Moment.from_ms(checkpoint().at))[..19]
     reply = rule(ann, "s1", "1", "absent", skipped)
     expect reply.json_at("records") == ann.get("/register?student=s1").json_at("records")
-    expect csv_lines_in(reply) == ["s1,2027-01-07,1,absent,,"]
+    expect records_in(reply) == ["s1,2027-01-07,1,absent,,"]
     expect reply.json_at("records.0.conflict") == "true"
     expect reply.json_at("records.0.front_desk") == `{"status":"present","arrival":"07:55"}`
     expect reply.json_at("records.0.ruling")
@@ -651,7 +660,7 @@ test "a ruling's reply has its records, with who ruled, when and why" {
         + `Z","lapsed":false}`
 
     expect records_in(rule(ann, " s4\u{a0}", "2 1 2\u{200b}", "excused"))
-      == ["s4 1 excused null", "s4 2 excused null"]
+      == ["s4,2027-01-07,1,excused,,", "s4,2027-01-07,2,excused,,"]
   })
 }
 
@@ -660,8 +669,10 @@ test "the district gets a ruling until another replaces it" {
     Office { admin, ann, script, .. } = settled_office()
     expect merged_rows(script) == settled_rows
     expect records_in(ann.get("/unsettled")).is_empty()
-    expect records_in(ann.get("/conflicts"))
-      == ["s1 1 absent null", "s2 1 excused null", "s3 1 late 12", "s5 1 late 10"]
+    expect records_in(ann.get("/conflicts")) == [
+      "s1,2027-01-07,1,absent,,", "s2,2027-01-07,1,excused,,", "s3,2027-01-07,1,late,08:12,12",
+      "s5,2027-01-07,1,late,08:10,10",
+    ]
 
     expect rule(admin, "s5", "1", "late").text_at("records.0.ruling.by") == "admin"
     expect merged_rows(script) == settled_rows.replace("late,08:10,10", "late,,")
@@ -734,13 +745,13 @@ test "a ruling lapses when a system has news, and is unsettled until it's made a
     Office { ann, script, .. } = settled_office()
     reply = upload_news(script)
     expect counts_in(reply) == (3, 1, 2)
-    expect lapsed_in(reply) == ["s1 1 excused null", "s4 2 absent null"]
+    expect lapsed_in(reply) == ["s1,2027-01-07,1,excused,,", "s4,2027-01-07,2,absent,,"]
     lapsed_rows =
       settled_rows.replace("1,absent,,", "1,excused,,").replace("2,excused,,", "2,absent,,")
     expect merged_rows(script) == lapsed_rows
     expect ann.get("/register?student=s4").json_at("records.0.ruling.lapsed") == "false"
     unsettled = ann.get("/unsettled")
-    expect records_in(unsettled) == ["s1 1 excused null", "s4 2 absent null"]
+    expect records_in(unsettled) == ["s1,2027-01-07,1,excused,,", "s4,2027-01-07,2,absent,,"]
     for at, reason in [skipped, "At the dentist"] {
       expect unsettled.text_at("records.{at}.ruling.reason") == reason
       expect unsettled.json_at("records.{at}.ruling.lapsed") == "true"
@@ -750,7 +761,7 @@ test "a ruling lapses when a system has news, and is unsettled until it's made a
     expect ann.get("/register?student=s1").json_at("records.0.ruling.lapsed") == "true"
     expect merged_rows(script).starts_with("s1,2027-01-07,1,present,07:55,\n")
     expect rule(ann, "s4", "2", "excused").status() == 200
-    expect records_in(ann.get("/unsettled")) == ["s1 1 present null"]
+    expect records_in(ann.get("/unsettled")) == ["s1,2027-01-07,1,present,07:55,"]
   })
 }
 
@@ -767,7 +778,8 @@ test "rulings are withdrawn all or none, whether they stand or have lapsed" {
     expect merged_rows(script).ends_with("s5,2027-01-07,1,late,08:30,30\n")
     for status in [204, 404] { expect withdraw(ann, "s1", "1").status() == status }
     unsettled = ann.get("/unsettled")
-    expect records_in(unsettled) == ["s1 1 present null", "s5 1 late 30"]
+    expect records_in(unsettled)
+      == ["s1,2027-01-07,1,present,07:55,", "s5,2027-01-07,1,late,08:30,30"]
     expect unsettled.body.count(`"ruling":null`) == 2
 
     // Both of s4's periods have a record, but only the first still has a ruling.
@@ -791,8 +803,8 @@ test "whatever fails, a ruling or a withdrawal is saved whole or not at all, and
     start([])
     saved = records_in(admin.get("/register?student=s4"))
     status = if is_withdrawal { "absent" } else { "present" }
-    is_whole = saved == ["s4 1 {status} null", "s4 2 {status} null"]
-    is_untouched = saved == ["s4 1 excused null", "s4 2 excused null"]
+    is_whole = saved == ["s4,2027-01-07,1,{status},,", "s4,2027-01-07,2,{status},,"]
+    is_untouched = saved == ["s4,2027-01-07,1,excused,,", "s4,2027-01-07,2,excused,,"]
     expect is_whole or (is_untouched and reply.end is not :status(200 | 204))
   })
 }
@@ -841,8 +853,8 @@ test "an excuse beside another row of its file makes a ruling of absent lapse, a
     expect rule(admin, "s2", "1", "excused").status() == 200
     reply =
       upload(admin, "", first_period(["s1,present,", "s1,excused,", "s2,present,", "s2,excused,"]))
-    expect reply.int_at("lapsed") == 1 and lapsed_in(reply) == ["s1 1 present null"]
-    expect records_in(admin.get("/unsettled")) == ["s1 1 present null"]
+    expect reply.int_at("lapsed") == 1 and lapsed_in(reply) == ["s1,2027-01-07,1,present,,"]
+    expect records_in(admin.get("/unsettled")) == ["s1,2027-01-07,1,present,,"]
     expect merged_rows(admin) == first_period(["s1,present,,", "s2,excused,,"])
   })
 }
@@ -927,7 +939,7 @@ test "an upload lists the records whose rulings it made lapse, once each, and no
     ann = office_with_excuses().ann
     first = upload_sightings(ann)
     expect counts_in(first) == (3, 2, 2)
-    expect lapsed_in(first) == ["s1 10 late 5", "s1 2 present null"]
+    expect lapsed_in(first) == ["s1,2027-01-07,10,late,14:05,5", "s1,2027-01-07,2,present,,"]
     expect first.text_at("lapsed_records.0.arrival") == "14:05"
     expect first.text_at("lapsed_records.0.ruling.status") == "excused"
     expect first.text_at("lapsed_records.0.ruling.by") == "ann"
@@ -935,7 +947,8 @@ test "an upload lists the records whose rulings it made lapse, once each, and no
     expect first.json_at("lapsed_records") == ann.get("/unsettled").json_at("records")
 
     second = upload(ann, "", "s1,2027-01-07,2,late,09:10\ns3,2027-01-07,1,present,07:55")
-    expect counts_in(second) == (2, 2, 1) and lapsed_in(second) == ["s3 1 present null"]
+    expect counts_in(second) == (2, 2, 1)
+      and lapsed_in(second) == ["s3,2027-01-07,1,present,07:55,"]
     expect ann.get("/unsettled").int_at("records.size") == 3
   })
 }
@@ -966,7 +979,8 @@ test "an upload lists the first 100 lapsed records in the register's order, and 
     reply = upload(ann, "", sightings + "s1,2027-01-07,1,present,")
     expect counts_in(reply) == (102, 102, 102)
     expect lapsed_in(reply)
-      == ["s1 1 present null"] + students[..99].map(student => "{student} 1 present null")
+      == ["s1,2027-01-07,1,present,,"]
+        + students[..99].map(student => "{student},2027-01-08,1,present,,")
   })
 }
 
@@ -1005,7 +1019,7 @@ test "of two uploads that race to make the same rulings lapse, just one lists th
       lapsed_in(upload_sightings(if i == 0 { ann } else { script }))
     }))
 
-    expect lists[0] + lists[1] == ["s1 10 late 5", "s1 2 present null"]
+    expect lists[0] + lists[1] == ["s1,2027-01-07,10,late,14:05,5", "s1,2027-01-07,2,present,,"]
     expect lists.any(list => list.is_empty())
   })
 }
@@ -1239,7 +1253,7 @@ test "old records move to their trimmed ids, where rulings and uploads reach the
       expect merged_rows(admin) == first_period(["s1,excused,,", "s2,present,,", "s3,absent,,"])
     }
 
-    expect records_in(admin.get("/unsettled")) == ["s2 1 present null"]
+    expect records_in(admin.get("/unsettled")) == ["s2,2027-01-07,1,present,,"]
     expect rule(admin, "s2", "1", "absent").status() == 200
     again = upload(admin, teachers.replace("~", "\u{a0}"), desk.replace("~", "\u{a0}"))
     expect again.int_at("lapsed") == 0
@@ -1257,12 +1271,12 @@ test "whatever fails as old records move, none is lost and no other changes" {
     power_loss()
     start([])
     expect records_in(admin.get("/register")).map(record => record.replace("\u{a0}", "~")) == [
-      "s1 1 excused null",
-      "s2 1 present null",
-      "s4 1 late 10",
-      "s~3 1 late null",
-      "~ 1 absent null",
-      "s1 2 present null",
+      "s1,2027-01-07,1,excused,,",
+      "s2,2027-01-07,1,present,,",
+      "s4,2027-01-07,1,late,08:10,10",
+      "s~3,2027-01-07,1,late,,",
+      "~,2027-01-07,1,absent,,",
+      "s1,2027-01-08,2,present,,",
     ]
   })
 }
@@ -1275,12 +1289,13 @@ test "a day that was merged under the wrong schedule can be deleted and done aga
     expect upload(admin, "s9,2027-01-06,1,absent,\n{teachers_rows}", desks_rows).status() == 200
     expect admin.delete("/register/2027-01-07").status() == 204
     expect admin.delete("/register/2027-01-07").status() == 404
-    expect records_in(admin.get("/register")) == ["s9 1 absent null"]
+    expect records_in(admin.get("/register")) == ["s9,2027-01-06,1,absent,,"]
     expect admin.get("/conflicts").int_at("records.size") == 0
 
     expect set_schedule(admin, "2027-01-07", delayed_periods).status() == 200
     expect upload(admin, teachers_rows, desks_rows).status() == 200
-    expect records_in(admin.get("/conflicts")) == ["s1 1 excused null", "s2 1 late 2"]
+    expect records_in(admin.get("/conflicts"))
+      == ["s1,2027-01-07,1,excused,,", "s2,2027-01-07,1,late,08:12,2"]
   })
 }
 
@@ -1327,7 +1342,7 @@ test "a misspelled or unknown filter is refused, and doesn't give everything" {
     }
 
     expect records_in(admin.get("/register?student=s1&from=2027-01-07&to=2027-01-07&limit=5"))
-      == ["s1 1 absent null"]
+      == ["s1,2027-01-07,1,absent,,"]
     expect anonymous().get("/healthz?x=1").status() == 200
     expect admin.delete("/register/2027-01-07").status() == 204
   })
@@ -1387,10 +1402,9 @@ test "each route refuses every query name that it doesn't take, and changes noth
 }
 
 test "each route is carried out with the query names that it takes, however they're spelled" {
-  at = each(0..11)
   with_server(() => {
     admin = school_with_a_ruling()
-    (method, pattern) = attendance_routes()[at]
+    (method, pattern) = each(attendance_routes())
     query = ["%66rom=2027-01-07", "to=2027-01-07", "student=s1", "cursor", "limit=5"].first_items(
       names_taken_by(pattern).words().count()
     )
@@ -1463,7 +1477,7 @@ fn act(admin: TestClient, edit model: Model, action: Action) {
       expect reply.int_at("records") == sent.size
       expect reply.int_at("conflicts") == sent.count(it => it.is_conflict)
       expect reply.int_at("lapsed") == model.lapsed.size - before.lapsed.size
-      expect csv_lines_in(reply, "lapsed_records")
+      expect records_in(reply, "lapsed_records")
         == model.lapsed_since(before).map(it => it.csv_line)
     }
     :set_schedule(day, start) => {
@@ -1518,8 +1532,8 @@ fn compare_with_model(actions: [Action]) {
         ("/conflicts", records.filter(it => it.is_conflict)),
         ("/unsettled", records.filter(it => it.is_unsettled)),
       ] {
-        expect csv_lines_in(admin.get(path)) == listed.map(it => it.csv_line)
-        expect csv_lines_in(admin.get("{path}?student=bo"))
+        expect records_in(admin.get(path)) == listed.map(it => it.csv_line)
+        expect records_in(admin.get("{path}?student=bo"))
           == listed.filter(it => it.pupil is :bo).map(it => it.csv_line)
       }
     }

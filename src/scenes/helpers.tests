@@ -129,11 +129,20 @@ pub fn withdraw(client: TestClient, student: Str, periods: Str, day: Int = 7) ->
 
 // Reading replies
 
-// A page of records, each as its student, period, status and late minutes.
+// A page of records, each as its line of the merged file.
 pub fn records_in(page: Reply, list: Str = "records") -> List<Text> {
-  List.filled_by(page.int_at("{list}.size"), i => {
-    words = ["student", "period", "status"].map(field => page.text_at("{list}.{i}.{field}"))
-    "{words.join(" ")} {page.json_at("{list}.{i}.late_minutes")}"
+  fields = ["student", "date", "period", "status", "arrival", "late_minutes"]
+  List.filled_by(page.int_at("{list}.size"), at => {
+    cells = fields.map(field => {
+      path = "{list}.{at}.{field}"
+      match (field, page.json_at(path)) {
+        ("arrival" | "late_minutes", "null") => ""
+        ("late_minutes", number) => number
+        else => page.text_at(path)
+      }
+    })
+
+    cells.join(",")
   })
 }
 
@@ -141,15 +150,6 @@ pub fn lapsed_in(reply: Reply) -> List<Text> { records_in(reply, "lapsed_records
 
 pub fn counts_in(reply: Reply) -> (Int, Int, Int) {
   (reply.int_at("records"), reply.int_at("conflicts"), reply.int_at("lapsed"))
-}
-
-// A page of records, as the merged file would have them.
-pub fn csv_lines_in(page: Reply, list: Str = "records") -> List<Text> {
-  fields = ["student", "date", "period", "status", "arrival", "late_minutes"]
-  List.filled_by(page.int_at("{list}.size"), i => {
-    cells = fields.map(field => page.json_at("{list}.{i}.{field}"))
-    cells.join(",").replace(`"`, "").replace("null", "")
-  })
 }
 
 pub fn merged_rows(client: TestClient) -> Text {
