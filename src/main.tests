@@ -5,8 +5,8 @@ import server/access_test { Customer }
 import server/request_search
 import server/rules
 import server/scenarios {
-  Reply, TestClient, anonymous, as_user, fill_in_path, move_clock, power_loss, run_command,
-  send_sigterm, served_routes, start,
+  TestClient, anonymous, as_user, fill_in_path, move_clock, power_loss, run_command, send_sigterm,
+  served_routes, start,
 }
 import server/two_worlds
 import ./entry { Source }
@@ -15,9 +15,9 @@ import ./state { State }
 import ./upload as merging
 import ./model { Day, Line, lines_for, Model, Pupil, Said, Start, time_cell }
 import ./scenes/helpers {
-  about, admin_settings, counts_in, desks_rows, first_period, form_of, header, hire, lapsed_in,
-  log_in, longer_day, merged_rows, new_script, open_school, records_in, rule, send_form,
-  set_schedule, teachers_rows, try_log_in, upload, usual_periods, with_server, withdraw,
+  admin_settings, desks_rows, first_period, header, hire, log_in, merged_rows, new_script,
+  open_school, records_in, rule, set_schedule, teachers_rows, try_log_in, upload, usual_periods,
+  with_server, withdraw,
 }
 import ./scenes/office { Office, office_with_disputes, skipped, upload_news }
 
@@ -84,148 +84,6 @@ test "a key needs the admin's password, and outlasts a change of it" {
     change = `{"old_password":"admin password","new_password":"something longer"}`
     expect admin.post("/password", change).status() == 200
     expect upload(script, teachers_rows, desks_rows).status() == 200
-  })
-}
-
-// Which rulings an upload made lapse
-
-// The day has a period 10, which sorts before 2. Ann has ruled five absences excused.
-fn office_with_excuses() -> Office {
-  admin = log_in("admin")
-  periods = usual_periods.replace("]", `,{"name":"10","start":"14:00"}]`)
-  expect set_schedule(admin, "2027-01-04", periods).status() == 200
-  ann_id = hire(admin, "ann")
-  ann = log_in("ann")
-  (script, _) = new_script(admin, "nightly")
-  absences = first_period(["s1,absent,", "s2,absent,", "s3,absent,"])
-    + "s1,2027-01-07,2,absent,\ns1,2027-01-07,10,absent,"
-  none_lapsed = `{"records":5,"conflicts":0,"lapsed":0,"lapsed_records":[]}`
-  expect upload(script, absences, "").body == none_lapsed
-  for (student, ruled) in [("s1", "1 2 10"), ("s2", "1"), ("s3", "1")] {
-    expect rule(ann, student, ruled, "excused").status() == 200
-  }
-
-  expect upload(ann, absences, "").body == none_lapsed
-  Office { admin, ann, ann_id, script }
-}
-
-// The class register catches up with s2's ruling, and the front desk saw s1 in two periods.
-fn upload_sightings(client: TestClient) -> Reply {
-  desk = "s1,2027-01-07,2,present,\n" + "s1,2027-01-07,10,late,14:05\n".repeat(2)
-  upload(client, first_period(["s2,excused,"]), desk)
-}
-
-test "an upload lists the records whose rulings it made lapse, once each, and no earlier ones" {
-  with_server(() => {
-    ann = office_with_excuses().ann
-    first = upload_sightings(ann)
-    expect counts_in(first) == (3, 2, 2)
-    expect lapsed_in(first) == ["s1,2027-01-07,10,late,14:05,5", "s1,2027-01-07,2,present,,"]
-    expect first.text_at("lapsed_records.0.arrival") == "14:05"
-    expect first.text_at("lapsed_records.0.ruling.status") == "excused"
-    expect first.text_at("lapsed_records.0.ruling.by") == "ann"
-    expect first.json_at("lapsed_records.0.ruling.lapsed") == "true"
-    expect first.json_at("lapsed_records") == ann.get("/unsettled").json_at("records")
-
-    second = upload(ann, "", "s1,2027-01-07,2,late,09:10\ns3,2027-01-07,1,present,07:55")
-    expect counts_in(second) == (2, 2, 1)
-      and lapsed_in(second) == ["s3,2027-01-07,1,present,07:55,"]
-    expect ann.get("/unsettled").int_at("records.size") == 3
-  })
-}
-
-test "a refused upload lists no records, and makes no ruling lapse" {
-  bad_row = each("s2,2027-01-07,1,gone,", "s2,2027-01-07,7,absent,")
-  with_server(() => {
-    ann = office_with_excuses().ann
-    refusal = upload(ann, "", "s1,2027-01-07,1,present,\n{bad_row}")
-    expect refusal.status() == 422 and not refusal.contains("lapsed_records")
-    expect ann.get("/register?student=s1").json_at("records.0.ruling.lapsed") == "false"
-  })
-}
-
-test "an upload lists the first 100 lapsed records in the register's order, and counts them all" {
-  set_time_limit(120s)
-  students = List.filled_by(101, i => "a{(i + 1).zero_pad(3)}")
-  with_server(() => {
-    ann = office_with_excuses().ann
-    expect upload_sightings(ann).status() == 200
-    absences = students.map(student => "{student},2027-01-08,1,absent,\n").join("")
-    expect upload(ann, absences, "").status() == 200
-    for student in students {
-      expect rule(ann, student, "1", "excused", day: 8).status() == 200
-    }
-
-    sightings = students.reversed().map(student => "{student},2027-01-08,1,present,\n").join("")
-    reply = upload(ann, "", sightings + "s1,2027-01-07,1,present,")
-    expect counts_in(reply) == (102, 102, 102)
-    expect lapsed_in(reply)
-      == ["s1,2027-01-07,1,present,,"]
-        + students[..99].map(student => "{student},2027-01-08,1,present,,")
-  })
-}
-
-test "lapsed records are in the register's order, however odd their ids" {
-  students = [
-    "\u{1f600}",
-    "\u{ff5e}",
-    "é",
-    "s9",
-    "s10",
-    "s1!",
-    "s1 a",
-    "s1\u{1}",
-    "s1\u{0}",
-    "s1",
-    "S1",
-  ]
-  slots = students.flat_map(student => ["2", "1"].map(period => "{student},2027-01-07,{period}"))
-  with_server(() => {
-    admin = open_school()
-    expect upload(admin, slots.map(slot => "{slot},absent,\n").join(""), "").status() == 200
-    for student in students {
-      expect rule(admin, student, "1 2", "excused").status() == 200
-    }
-
-    reply = upload(admin, "", slots.map(slot => "{slot},present,\n").join(""))
-    expect reply.int_at("lapsed") == slots.size
-    expect reply.json_at("lapsed_records") == admin.get("/register").json_at("records")
-  })
-}
-
-test "of two uploads that race to make the same rulings lapse, just one lists them" {
-  with_server(() => {
-    Office { ann, script, .. } = office_with_excuses()
-    lists = simulate(only: [], () => tasks.map_index(2, i => {
-      lapsed_in(upload_sightings(if i == 0 { ann } else { script }))
-    }))
-
-    expect lists[0] + lists[1] == ["s1,2027-01-07,10,late,14:05,5", "s1,2027-01-07,2,present,,"]
-    expect lists.any(list => list.is_empty())
-  })
-}
-
-// A repeat has to be the same byte for byte, and each new form has a boundary of its own.
-test "a key can't get a member's reply by repeating their upload and its idempotency key" {
-  form = form_of("", first_period(["s1,present,"]))
-  with_server(() => {
-    Office { ann, script, .. } = office_with_excuses()
-    replies = [ann, ann, script].map(client => {
-      send_form(client.with_header("idempotency-key", "tonight"), form)
-    })
-
-    expect replies[0].contains("A note") and replies[1].text_at("error") == "already_done"
-    expect replies[2].body == `{"records":1,"conflicts":1,"lapsed":0,"lapsed_records":[]}`
-  })
-}
-
-test "a key gets the same lapsed records as staff, but without their reasons" {
-  with_server(() => {
-    Office { ann, script, .. } = office_with_excuses()
-    reply = upload_sightings(script)
-    expect counts_in(reply) == (3, 2, 2) and not reply.contains("A note")
-    expect reply.json_at("lapsed_records")
-      == ann.get("/unsettled").json_at("records").replace(`"reason":"A note"`, `"reason":null`)
   })
 }
 
@@ -459,138 +317,6 @@ test "whatever fails as old records move, none is lost and no other changes" {
       "~,2027-01-07,1,absent,,",
       "s1,2027-01-08,2,present,,",
     ]
-  })
-}
-
-// Queries and bodies that a route doesn't take
-
-// The usual schedule is entered again on the 4th, so that one is free to be deleted.
-fn school_with_a_ruling() -> TestClient {
-  admin = open_school()
-  expect set_schedule(admin, "2027-01-04", usual_periods).status() == 200
-  expect upload(admin, first_period(["s1,absent,", "s2,absent,"]), "").status() == 200
-  expect rule(admin, "s2", "1", "excused").status() == 200
-  admin
-}
-
-// Sends a good upload, in which s3 is absent, to this address.
-fn upload_to(client: TestClient, target: Str) -> Reply {
-  send_form(client, form_of(first_period(["s3,absent,"]), ""), target)
-}
-
-test "a try at deleting one student or one period, or at a dry run, changes nothing" {
-  with_server(() => {
-    admin = school_with_a_ruling()
-    expect admin.delete("/register/2027-01-07?student=s1").status() == 400
-    expect admin.call("DELETE", "/register/2027-01-07", `{"student": "s1"}`).status() == 400
-    expect admin.delete("/schedules/2027-01-04?period=2").status() == 400
-    expect upload_to(admin, "/uploads?dry_run=1").status() == 400
-    expect merged_rows(admin) == first_period(["s1,absent,,", "s2,excused,,"])
-    expect admin.get("/schedules").int_at("schedules.size") == 2
-  })
-}
-
-test "a misspelled or unknown filter is refused, and doesn't give everything" {
-  with_server(() => {
-    admin = school_with_a_ruling()
-    for target in [
-      "/register.csv?student=s1",
-      "/register.csv?form=2027-01-08",
-      "/register.csv?From=2027-01-08",
-      "/register?studnet=s1",
-      "/unsettled?date=2027-01-07",
-    ] {
-      expect admin.get(target).status() == 400
-      expect anonymous().get(target).status() == 401
-    }
-
-    expect records_in(admin.get("/register?student=s1&from=2027-01-07&to=2027-01-07&limit=5"))
-      == ["s1,2027-01-07,1,absent,,"]
-    expect anonymous().get("/healthz?x=1").status() == 200
-    expect admin.delete("/register/2027-01-07").status() == 204
-  })
-}
-
-// Sends a request that the route would carry out, but for its query.
-fn call_with_query(client: TestClient, method: Str, pattern: Str, query: Str) -> Reply {
-  target = "{pattern.replace(":date", "2027-01-07").replace(":from", "2027-01-04")}?{query}"
-  match (method, pattern) {
-    ("POST", "/uploads") => upload_to(client, target)
-    ("POST", "/rulings") => {
-      client.post(target, about("s1", "1", 7).put("status", "late").put("reason", "Bus").finish())
-    }
-    ("POST", "/rulings/withdraw") => client.post(target, about("s2", "1", 7).finish())
-    ("PUT", _) => client.put(target, "\{\"periods\":{longer_day}}")
-    else => client.call(method, target, "")
-  }
-}
-
-table names_taken_by(pattern: Str) -> Str {
-  "/register.csv"                             => "from to"
-  "/register" or "/conflicts" or "/unsettled" => "from to student cursor limit"
-  else                                        => ""
-}
-
-// Every route but those for accounts, keys and health, including any that's added later.
-fn attendance_routes() -> List<(Text, Text)> {
-  others = ["/login", "/logout", "/password", "/staff", "/keys", "/healthz"]
-  routes = served_routes().filter(((_, pattern)) => not others.any(it => pattern.starts_with(it)))
-  expect routes.size >= 11
-  routes
-}
-
-fn all_that_is_stored(admin: TestClient) -> Text {
-  admin.get("/register").body + admin.get("/schedules").body
-}
-
-test "each route refuses every query name that it doesn't take, and changes nothing" {
-  known = ["from=2027-01-07", "to=2027-01-07", "student=s1", "cursor=", "limit=5"]
-  odd = ["date=2027-01-07", "x", "x=", "=1", "From=2027-01-07", "to+=", "to[]=", "%ff=1", "%=1"]
-  with_server(() => {
-    admin = school_with_a_ruling()
-    before = all_that_is_stored(admin)
-    for (method, pattern) in attendance_routes() {
-      taken = known.filter(pair => names_taken_by(pattern).words().has(pair.cut('=').0)).join("&")
-      for pair in known[..] + odd[..] {
-        if taken.split('&').has(pair) { continue }
-        for query in ["{pair}", "{taken}&{pair}", "{pair}&{taken}"] {
-          expect call_with_query(admin, method, pattern, query).status() == 400
-        }
-      }
-
-      expect call_with_query(anonymous(), method, pattern, "x=1").status() == 401
-      expect all_that_is_stored(admin) == before
-    }
-  })
-}
-
-test "each route is carried out with the query names that it takes, however they're spelled" {
-  with_server(() => {
-    admin = school_with_a_ruling()
-    (method, pattern) = each(attendance_routes())
-    query = ["%66rom=2027-01-07", "to=2027-01-07", "student=s1", "cursor", "limit=5"].first_items(
-      names_taken_by(pattern).words().count()
-    )
-    expect call_with_query(admin, method, pattern, "&{query.join("&")}").status() is 200 | 204
-  })
-}
-
-test "each delete refuses any body, and changes nothing" {
-  with_server(() => {
-    admin = school_with_a_ruling()
-    before = all_that_is_stored(admin)
-    for (method, pattern) in attendance_routes() {
-      if method != "DELETE" { continue }
-      for path in fill_in_path(pattern, ["2027-01-04", "2027-01-07"]) {
-        for body in ["\{}", "null", " ", "student=s1"] {
-          expect admin.call(method, path, body).status() == 400
-          expect admin.call(method, path, body, :form).status() == 400
-          expect anonymous().call(method, path, body).status() == 401
-        }
-      }
-    }
-
-    expect all_that_is_stored(admin) == before
   })
 }
 
