@@ -1,324 +1,18 @@
 // These tests run the real server on a simulated network, disk and clock.
 import json
-import tasks
 import server/access_test { Customer }
 import server/request_search
-import server/rules
-import server/scenarios {
-  TestClient, anonymous, as_user, fill_in_path, move_clock, power_loss, run_command, send_sigterm,
-  served_routes, start,
-}
+import server/scenarios { TestClient, anonymous, as_user, power_loss, start }
 import server/two_worlds
-import ./entry { Source }
-import ./export_file
-import ./state { State }
-import ./upload as merging
 import ./model { Day, Line, lines_for, Model, Pupil, Said, Start, time_cell }
 import ./scenes/helpers {
-  admin_settings, desks_rows, first_period, header, hire, log_in, merged_rows, new_script,
-  open_school, records_in, rule, set_schedule, teachers_rows, try_log_in, upload, usual_periods,
-  with_server, withdraw,
+  desks_rows, hire, log_in, new_script, open_school, records_in, rule, set_schedule, teachers_rows,
+  upload, usual_periods, with_server, withdraw,
 }
 import ./scenes/office { Office, office_with_disputes, skipped, upload_news }
+import ./scenes/old_data { save_old_rows, with_two_releases }
 
 with scenarios
-
-// Staff
-
-test "staff can work until the admin removes them" {
-  with_server(() => {
-    admin = open_school()
-    id = hire(admin, "ann")
-    ann = log_in("ann")
-    expect upload(ann, teachers_rows, desks_rows).status() == 200
-    expect ann.post("/staff", `{"name":"bo","password":"bo password"}`).status() == 403
-
-    expect admin.delete("/staff/{id}").status() == 204
-    expect ann.get("/register").status() == 401
-    expect admin.get("/register").int_at("records.size") == 5
-    expect admin.get("/staff").int_at("staff.size") == 1
-  })
-}
-
-test "the admin can't remove themselves" {
-  with_server(() => {
-    admin = log_in("admin")
-    id = admin.get("/staff").text_at("staff.0.id")
-    expect admin.delete("/staff/{id}").status() == 403
-  })
-}
-
-test "a new password needs the old one, and ends the old sessions" {
-  with_server(() => {
-    admin = log_in("admin")
-    change = `{"old_password":"admin password","new_password":"something longer"}`
-    expect admin.post("/password", change.replace("admin", "wrong")).status() == 403
-    renewed = as_user("admin").with_login(admin.post("/password", change))
-    expect admin.get("/register").status() == 401
-    expect renewed.get("/register").status() == 200
-  })
-}
-
-// District scripts
-
-test "a script uploads and downloads with a key, until it's revoked" {
-  with_server(() => {
-    admin = open_school()
-    (script, id) = new_script(admin, "nightly")
-    expect upload(script, teachers_rows, desks_rows).status() == 200
-    expect script.get("/register.csv").body.lines().size == 6
-    expect script.get("/conflicts").status() == 401
-    expect admin.get("/keys").text_at("keys.0.label") == "nightly"
-
-    expect admin.delete("/keys/{id}").status() == 204
-    expect upload(script, teachers_rows, desks_rows).status() == 401
-    expect script.get("/register.csv").status() == 401
-  })
-}
-
-test "a key needs the admin's password, and outlasts a change of it" {
-  with_server(() => {
-    admin = open_school()
-    expect admin.post("/keys", `{"label":"nightly","password":"a wrong guess"}`).status() == 403
-    (script, _) = new_script(admin, "nightly")
-    change = `{"old_password":"admin password","new_password":"something longer"}`
-    expect admin.post("/password", change).status() == 200
-    expect upload(script, teachers_rows, desks_rows).status() == 200
-  })
-}
-
-// Replacing an admin
-
-fn restart_with_admin(name: Str) {
-  start(["ADMIN_NAME={name}", "ADMIN_PASSWORD={name} password"])
-}
-
-test "an admin who is added at a start removes the old one for good, and the keys still work" {
-  with_server(() => {
-    admin = open_school()
-    (script, _) = new_script(admin, "nightly")
-    restart_with_admin("second")
-    second = log_in("second")
-    staff = admin.get("/staff")
-    (admin_id, second_id) = (staff.text_at("staff.0.id"), staff.text_at("staff.1.id"))
-    expect admin.delete("/staff/{second_id}").status() == 403
-    expect second.delete("/staff/{second_id}").status() == 403
-
-    expect second.delete("/staff/{admin_id}").status() == 204
-    expect admin.get("/register").status() == 401
-    expect try_log_in("admin").status() == 401
-    expect script.get("/register.csv").status() == 200
-
-    restart_with_admin("admin")
-    expect try_log_in("admin").status() == 401
-    expect second.get("/staff").json_at("staff")
-      == "[{json.object().put("id", second_id).put("name", "second").put("is_admin", true).finish()}]"
-  })
-}
-
-data Person { name: Text, id: Text, client: TestClient, is_admin: Bool, is_removed: Bool = false }
-
-// Returns the member who has just been added, signed in.
-fn newcomer(name: Str, is_admin: Bool) -> Person {
-  reply = try_log_in(name)
-  Person { name, id: reply.text_at("id"), client: as_user(name).with_login(reply), is_admin }
-}
-
-fn removal_status(caller: Person, target: Person, target_is_earlier: Bool) -> Int {
-  if caller.is_removed { return 401 }
-  if not caller.is_admin { return 403 }
-  if target.is_removed { return 404 }
-  if target_is_earlier or not target.is_admin { 204 } else { 403 }
-}
-
-type Joiner = clerk | admin | admin_with_clock_set_back
-
-// Three people join the first admin. One of the four tries to remove everyone, and then they all
-// do.
-test "an admin can remove just the clerks and the earlier admins" {
-  set_time_limit(120s)
-  joiners = [each(Joiner.all), each(Joiner.all), each(Joiner.all)]
-  callers = [each(0..4), 0, 1, 2, 3]
-  with_server(() => {
-    var people: List<Person> = [newcomer("admin", true)], newest_admin = 0
-    for joiner in joiners {
-      name = "member{9 - people.size}"  // so that the names aren't in the order of joining
-      if joiner is :clerk {
-        _ = hire(people[0].client, name)
-      } else {
-        if joiner is :admin_with_clock_set_back { move_clock(-2h) }
-        restart_with_admin(name)
-        newest_admin = people.size
-      }
-
-      people.push(newcomer(name, joiner is not :clerk))
-    }
-
-    for by in callers {
-      for at in 0..people.size {
-        (caller, target) = (people[by], people[at])
-        status = removal_status(caller, target, target_is_earlier: at < by)
-        expect caller.client.delete("/staff/{target.id}").status() == status
-        if status == 204 { people[at].is_removed = true }
-      }
-    }
-
-    // The harms: the newest admin is shut out, or someone who was removed still gets in.
-    expect people[newest_admin].client.get("/staff").status() == 200
-    power_loss()
-    start([])
-    for person in people {
-      status = if person.is_removed { 401 } else { 200 }
-      expect person.client.get("/register").status() == status
-      expect try_log_in(person.name).status() == status
-    }
-  })
-}
-
-// Adds three admins with one role, as an earlier release did.
-fn add_old_admins() {
-  with saved_state.Store = saved_state_disk.open(database) {
-    members.add_admin_from_env("FIRST", "FIRST_PASSWORD", database, 1)
-    members.add_admin_from_env("SECOND", "SECOND_PASSWORD", database, 1)
-    members.add_admin_from_env("THIRD", "THIRD_PASSWORD", database, 1)
-  }
-}
-
-fn main_on_old_data() -> u8 {
-  add_old_admins() catch _ { return 1 }
-  main()
-}
-
-test "an earlier release's admins can be removed by the later ones among them, and by a new one" {
-  settings = [
-    "FIRST=cy",
-    "FIRST_PASSWORD=cy password",
-    "SECOND=bo",
-    "SECOND_PASSWORD=bo password",
-    "THIRD=ann",
-    "THIRD_PASSWORD=ann password",
-    "ADMIN_NAME=dee",
-    "ADMIN_PASSWORD=dee password",
-  ]
-  (by, at) = (each(0..4), each(0..4))
-  scenarios.run(main_on_old_data, settings: settings, () => {
-    admins = ["cy", "bo", "ann", "dee"].map(name => newcomer(name, true))
-    expect admins[by].client.delete("/staff/{admins[at].id}").status()
-      == if at < by { 204 } else { 403 }
-  })
-}
-
-test "every route refuses an admin who has been removed" {
-  with_server(() => {
-    admin = newcomer("admin", true)
-    restart_with_admin("second")
-    second = newcomer("second", true)
-    expect second.client.delete("/staff/{admin.id}").status() == 204
-    expect not served_routes().is_empty()
-    for (method, pattern) in served_routes() {
-      if pattern == "/login" or pattern == "/healthz" { continue }
-      for path in fill_in_path(pattern, ["2027-01-07", second.id]) {
-        expect admin.client.call(method, path, "").status() == 401
-      }
-    }
-  })
-}
-
-fn staff_and_keys(admin: TestClient) -> Text { admin.get("/staff").body + admin.get("/keys").body }
-
-// README.md says to check the staff and keys after a removal, so nothing may slip in later.
-test "an admin who races with their removal adds nothing after it, and can't strike first" {
-  with_server(() => {
-    thief = newcomer("admin", true)
-    restart_with_admin("second")
-    second = newcomer("second", true)
-    seen = simulate(only: [], () => tasks.map_index(4, i => match i {
-      0 => {
-        expect second.client.delete("/staff/{thief.id}").status() == 204
-        staff_and_keys(second.client)
-      }
-      1 => thief.client.post("/staff", `{"name":"bo","password":"bo password"}`).body
-      2 => thief.client.post("/keys", `{"label":"spare","password":"admin password"}`).body
-      else => thief.client.delete("/staff/{second.id}").body
-    }))
-
-    expect staff_and_keys(second.client) == seen[0]
-  })
-}
-
-// Records that an earlier release saved under ids with spaces
-
-// Saves an export as release 03f0195 did, which kept a no-break space in an id. Here ~ is one.
-fn save_as_old_release(edit state: State, source: Source, file: Str) {
-  var rows = export_file.read(source, file).rows
-  for edit row in rows { row.slot.1 = row.slot.1.replace("~", "\u{a0}") }
-  _ = merging.apply(edit state, rows) catch _ { panic("an old upload was refused") }
-}
-
-fn old_release() {
-  (teachers, desk) = ("{Env.get("TEACHERS") else ""}", "{Env.get("DESK") else ""}")
-  with saved_state.Store = saved_state_disk.open(database) {
-    database.change(rules.no_caller(), (state, _) => {
-      save_as_old_release(edit state, :class_register, header + teachers)
-      save_as_old_release(edit state, :front_desk, header + desk)
-    })
-  }
-}
-
-fn old_or_new_release() -> u8 {
-  if Env.args().is_empty() { return main() }
-  old_release() catch _ { return 1 }
-  0
-}
-
-fn with_two_releases(scene: fn()) {
-  scenarios.run(old_or_new_release, settings: admin_settings, scene)
-}
-
-// Stops the server, and has the old release save these rows.
-fn save_old_rows(teachers: Str, desk: Str) {
-  send_sigterm()
-  expect run_command("TEACHERS='{teachers}' DESK='{desk}' old").exit_code == 0
-}
-
-test "old records move to their trimmed ids, where rulings and uploads reach them" {
-  teachers = first_period(["s1~,absent,", "s2~,absent,", "s3~,present,"])
-  desk = first_period(["s1,excused,", "s2~,present,"])
-  with_two_releases(() => {
-    admin = open_school()
-    save_old_rows(teachers + first_period(["s3,absent,"]), desk)
-    for _ in 0..2 {
-      start([])
-      expect merged_rows(admin) == first_period(["s1,excused,,", "s2,present,,", "s3,absent,,"])
-    }
-
-    expect records_in(admin.get("/unsettled")) == ["s2,2027-01-07,1,present,,"]
-    expect rule(admin, "s2", "1", "absent").status() == 200
-    again = upload(admin, teachers.replace("~", "\u{a0}"), desk.replace("~", "\u{a0}"))
-    expect again.int_at("lapsed") == 0
-    expect merged_rows(admin) == first_period(["s1,excused,,", "s2,absent,,", "s3,present,,"])
-  })
-}
-
-test "whatever fails as old records move, none is lost and no other changes" {
-  teachers = first_period(["s1~,absent,", "s1~~,excused,", "~,absent,", "s2,absent,", "s~3,late,"])
-  desk = first_period(["~s1,absent,", "s2~,present,", "s4~,late,08:20", "~s4,late,08:10"])
-  with_two_releases(() => {
-    admin = open_school()
-    save_old_rows(teachers + "s1~,2027-01-08,2,present,", desk)
-    simulate(() => start([]))
-    power_loss()
-    start([])
-    expect records_in(admin.get("/register")).map(record => record.replace("\u{a0}", "~")) == [
-      "s1,2027-01-07,1,excused,,",
-      "s2,2027-01-07,1,present,,",
-      "s4,2027-01-07,1,late,08:10,10",
-      "s~3,2027-01-07,1,late,,",
-      "~,2027-01-07,1,absent,,",
-      "s1,2027-01-08,2,present,,",
-    ]
-  })
-}
 
 // The whole server against a plain model. This covers what lies between the proved parts: the
 // form, the routes, the indexes and the disk.

@@ -17,6 +17,20 @@ pub fn try_log_in(name: Str) -> Reply {
 
 pub fn log_in(name: Str) -> TestClient { as_user(name).with_login(try_log_in(name)) }
 
+pub data Person {
+  name: Text,
+  id: Text,
+  client: TestClient,
+  is_admin: Bool,
+  is_removed: Bool = false,
+}
+
+// Returns the member who has just been added, signed in.
+pub fn newcomer(name: Str, is_admin: Bool) -> Person {
+  reply = try_log_in(name)
+  Person { name, id: reply.text_at("id"), client: as_user(name).with_login(reply), is_admin }
+}
+
 // Returns the new member's id.
 pub fn hire(admin: TestClient, name: Str) -> Text {
   new = json.object().put("name", name).put("password", "{name} password").finish()
