@@ -56,10 +56,10 @@ pub fn set_schedule(client: TestClient, from: Str, periods: Str) -> Reply {
   client.put("/schedules/{from}", "\{\"periods\":{periods}}")
 }
 
-// Logs the admin in, and sets the usual schedule from the start of 2027.
-pub fn open_school() -> TestClient {
+// Logs the admin in, and sets the usual schedule.
+pub fn open_school(from: Str = "2027-01-01") -> TestClient {
   admin = log_in("admin")
-  expect set_schedule(admin, "2027-01-01", usual_periods).status() == 200
+  expect set_schedule(admin, from, usual_periods).status() == 200
   admin
 }
 
@@ -108,6 +108,13 @@ pub fn send_form(
 
 pub fn upload(client: TestClient, register_rows: Str, desk_rows: Str) -> Reply {
   send_form(client, form_of(register_rows, desk_rows))
+}
+
+// Opens a school that has these rows, written as for `first_period`. Returns its admin.
+pub fn school_with(register_rows: [Text], desk_rows: [Text] = []) -> TestClient {
+  admin = open_school("2027-01-04")
+  expect upload(admin, first_period(register_rows), first_period(desk_rows)).status() == 200
+  admin
 }
 
 // Rulings

@@ -4,7 +4,7 @@ import time
 import server/scenarios { checkpoint, power_loss, set_disk_fault, start, wait }
 import ./helpers {
   counts_in, first_period, is_409_saying, lapsed_in, merged_rows, open_school, records_in, rule,
-  upload, with_server, withdraw,
+  school_with, upload, with_server, withdraw,
 }
 import ./office { Office, office_with_disputes, skipped, upload_disputes, upload_news }
 
@@ -75,6 +75,34 @@ test "the district gets a ruling until another replaces it" {
 
     expect rule(admin, "s5", "1", "late").text_at("records.0.ruling.by") == "admin"
     expect merged_rows(script) == settled_rows.replace("late,08:10,10", "late,,")
+  })
+}
+
+test "a ruling is accepted even if its record has changed since the member looked" {
+  with_server(() => {
+    admin = school_with(["s1,absent,"], ["s1,present,"])
+    expect upload(admin, first_period(["s1,present,"]), "").status() == 200
+    expect rule(admin, "s1", "1", "absent").status() == 200
+    expect merged_rows(admin) == first_period(["s1,absent,,"])
+    for path in ["/unsettled", "/conflicts"] { expect records_in(admin.get(path)).is_empty() }
+  })
+}
+
+test "a ruling's arrival may be short or have seconds, and neither it nor the reason is trimmed" {
+  with_server(() => {
+    admin = school_with(["s1,absent,"])
+    for said in ["late 8:10", "late 08:10:30"] {
+      reply = rule(admin, "s1", "1", said)
+      expect reply.status() == 200 and records_in(reply) == ["s1,2027-01-07,1,late,08:10,10"]
+    }
+
+    // The first has an empty arrival, and the second has a space before it.
+    for said in ["late ", "late  08:10", "Excused"] {
+      expect rule(admin, "s1", "1", said).status() == 400
+    }
+
+    excused = rule(admin, "s1", "1", "excused", "  ill ")
+    expect excused.status() == 200 and excused.text_at("records.0.ruling.reason") == "  ill "
   })
 }
 

@@ -3,7 +3,7 @@ import tasks
 import server/scenarios { anonymous, kill, start }
 import ./helpers {
   delayed_periods, desks_rows, is_409_saying, log_in, longer_day, merged_rows, open_school,
-  records_in, set_schedule, teachers_rows, upload, usual_periods, with_server,
+  records_in, school_with, set_schedule, teachers_rows, upload, usual_periods, with_server,
 }
 
 with scenarios
@@ -74,6 +74,15 @@ test "a period can't be moved or dropped on a day that has records" {
     expect admin.delete("/schedules/2027-01-07").status() == 409
     expect admin.delete("/schedules/2027-01-08").status() == 204
     expect admin.delete("/schedules/2027-01-08").status() == 404
+  })
+}
+
+test "a period with no records can't be moved on a day that has others, but one can be added" {
+  with_server(() => {
+    admin = school_with(["s1,absent,"])
+    refusal = set_schedule(admin, "2027-01-07", usual_periods.replace("09:00", "09:05"))
+    expect is_409_saying(refusal, "2027-01-07") and not refusal.body.contains("spare")
+    expect set_schedule(admin, "2027-01-07", longer_day).status() == 200
   })
 }
 

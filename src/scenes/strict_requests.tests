@@ -1,8 +1,8 @@
 // Queries and bodies that a route doesn't take.
 import server/scenarios { Reply, TestClient, anonymous, fill_in_path, served_routes }
 import ./helpers {
-  about, first_period, form_of, longer_day, merged_rows, open_school, records_in, rule, send_form,
-  set_schedule, upload, usual_periods, with_server,
+  about, first_period, form_of, hire, log_in, longer_day, merged_rows, open_school, records_in,
+  rule, school_with, send_form, set_schedule, upload, usual_periods, with_server,
 }
 
 with scenarios
@@ -134,5 +134,17 @@ test "each delete refuses any body, and changes nothing" {
     }
 
     expect all_that_is_stored(admin) == before
+  })
+}
+
+test "a delete's caller, path and size are refused before its query or its body" {
+  with_server(() => {
+    admin = school_with(["s1,absent,"])
+    _ = hire(admin, "ann")
+    expect log_in("ann").delete("/register/2027-01-07?x=1").status() == 403
+    expect admin.delete("/register/monday?x=1").status() == 404
+    expect admin.call("DELETE", "/register/2027-01-07", "x".repeat(65_537)).status() == 413
+    expect merged_rows(admin) == first_period(["s1,absent,,"])
+    expect admin.with_header("content-length", "0").delete("/register/2027-01-07").status() == 204
   })
 }

@@ -3,8 +3,8 @@ import multipart
 import tasks
 import server/scenarios { Reply, TestClient, power_loss, start }
 import ./helpers {
-  desks_rows, export_part, first_period, header, merged_rows, open_school, records_in, send_form,
-  teachers_rows, upload, with_server,
+  counts_in, desks_rows, export_part, first_period, header, merged_rows, open_school, records_in,
+  school_with, send_form, teachers_rows, upload, with_server,
 }
 
 with scenarios
@@ -81,6 +81,37 @@ test "two ids that differ after two spaces in a row are two students" {
     reply = upload(admin, first_period(["Ann  Lee,absent,"]), first_period(["Ann  Ray,excused,"]))
     expect reply.body == `{"records":2,"conflicts":0,"lapsed":0,"lapsed_records":[]}`
     expect merged_rows(admin) == first_period(["Ann  Lee,absent,,", "Ann  Ray,excused,,"])
+  })
+}
+
+test "a direction mark beside an id makes a second student" {
+  with_server(() => {
+    admin = open_school("2027-01-04")
+    reply = upload(admin, first_period(["s1\u{200e},absent,"]), first_period(["s1,excused,"]))
+    expect counts_in(reply) == (2, 0, 0)
+    expect merged_rows(admin) == first_period(["s1,excused,,", "s1\u{200e},absent,,"])
+    expect records_in(admin.get("/unsettled")).is_empty()
+  })
+}
+
+test "the same file is accepted as both exports" {
+  with_server(() => {
+    admin = school_with(["s1,absent,"], ["s1,excused,"])
+    reply = upload(admin, first_period(["s1,absent,"]), first_period(["s1,absent,"]))
+    expect reply.status() == 200 and counts_in(reply) == (1, 0, 0)
+    expect merged_rows(admin) == first_period(["s1,absent,,"])
+  })
+}
+
+test "the merged file is accepted as an export" {
+  with_server(() => {
+    admin = school_with(["s1,late,08:12"])
+    reply = send_parts(admin, [
+      export_part("class_register", header),
+      export_part("front_desk", admin.get("/register.csv").bytes()),
+    ])
+    expect reply.status() == 200 and counts_in(reply) == (1, 0, 0)
+    expect merged_rows(admin) == first_period(["s1,late,08:12,12"])
   })
 }
 
@@ -171,6 +202,17 @@ test "a third export that's sent as a text field is refused, and not left out" {
       ]
       expect send_parts(admin, parts).status() == status
     }
+  })
+}
+
+test "a different upload under a used idempotency key isn't saved" {
+  with_server(() => {
+    admin = open_school("2027-01-04")
+    tonight = admin.with_header("idempotency-key", "tonight")
+    expect upload(tonight, first_period(["s1,absent,"]), "").status() == 200
+    refusal = upload(tonight, first_period(["s1,excused,"]), "")
+    expect refusal.status() == 409 and refusal.text_at("error") == "already_done"
+    expect merged_rows(admin) == first_period(["s1,absent,,"])
   })
 }
 
