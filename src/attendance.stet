@@ -7,17 +7,16 @@ import server/http { Request, Response, SignedIn }
 import server/store
 import server/verbs { Verbs }
 import ./accounts { Admin }
-import ./clock
+import ./date_range { DateRange }
 import ./entry { Entry, Source }
 import ./export_file { max_problems, Problem }
 import ./keys
-import ./mark { Mark, Status }
-import ./ruling { Reason, Ruling }
 import ./spaces
-import ./state { database, Slot, State, StudentId }
+import ./state { database, State, StudentId }
 import ./strict
 import ./student_records
 import ./upload
+import ./views { record_view, RecordView }
 
 // Either can change 100,000 records at once, each with its ruling.
 const upload_limits = http.Options {
@@ -129,78 +128,8 @@ fn delete_day(admin: Admin, request: Request, date: Date) -> Response {
 
 // Reading
 
-data MarkView { status: Status, arrival: Text? }
-MarkView is Json { writes_null = true }
-
-data RulingView {
-  status: Status,
-  arrival: Text?,
-  reason: Reason?,  // none if it's withheld
-  by: Text,
-  at: time.Timestamp,
-  lapsed: Bool,
-}
-
-RulingView is Json { writes_null = true }
-
-pub data RecordView {
-  student: Text,
-  date: Date,
-  period: Text,
-  status: Status,
-  arrival: Text?,
-  late_minutes: Int?,
-  conflict: Bool,
-  class_register: MarkView?,
-  front_desk: MarkView?,
-  ruling: RulingView?,
-}
-
-pub RecordView is Json { writes_null = true }
-
 data RecordsView { records: List<RecordView>, next: Text? }
 RecordsView is Json { writes_null = true }
-
-fn mark_view(mark: Mark) -> MarkView {
-  MarkView { status: mark.status, arrival: mark.arrival.map(minute => clock.format(minute)) }
-}
-
-fn ruling_view(ruling: Ruling) -> RulingView {
-  MarkView { status, arrival } = mark_view(ruling.mark)
-  at = time.Timestamp.of(ruling.at.round_down(1s))
-  RulingView { status, arrival, reason: ruling.reason, by: ruling.by, at, lapsed: ruling.is_lapsed }
-}
-
-pub fn record_view(slot: Slot, entry: Entry) -> RecordView {
-  (date, student, period) = slot
-  MarkView { status, arrival } = mark_view(entry.reported())
-  RecordView {
-    student,
-    date,
-    period,
-    status,
-    arrival,
-    late_minutes: entry.late_minutes(),
-    conflict: entry.is_conflict(),
-    class_register: entry.class_register.map(mark => mark_view(mark)),
-    front_desk: entry.front_desk.map(mark => mark_view(mark)),
-    ruling: entry.ruling.map(ruling => ruling_view(ruling)),
-  }
-}
-
-fn RecordView.without_reason(self) -> RecordView {
-  RecordView { ..self, ruling: @ruling.map(ruling => RulingView { ..ruling, reason: none }) }
-}
-
-// The days from `from` to `to`, including both.
-pub data Days is http.Query {
-  from: Date = Date { year: 0, month: 1, day: 1 },
-  to: Date = Date { year: 9999, month: 12, day: 31 },
-}
-
-pub proof fn no_dates_means_every_day(date: Date) { claim Days {}.from <= date <= Days {}.to }
-
-pub fn Days.check(self) { error.check(@from <= @to, "from is after to") }
 
 type PageSize = Int where 1 <= it <= 1_000
 data Paging is http.Query { cursor: Text = "", limit: PageSize = 200 }
@@ -219,8 +148,8 @@ fn Listing.has(self, entry: Entry) -> Bool {
   }
 }
 
-fn Listing.page(self, state: State, days: Days, paging: Paging) -> store.Page<RecordView> {
-  (Days { from, to }, Paging { cursor, limit }) = (days, paging)
+fn Listing.page(self, state: State, days: DateRange, paging: Paging) -> store.Page<RecordView> {
+  (DateRange { from, to }, Paging { cursor, limit }) = (days, paging)
   match self {
     :register => state.register.all().from(from).through(to).page(cursor, limit, record_view)
     :conflicts => {
@@ -237,7 +166,7 @@ fn Listing.page(self, state: State, days: Days, paging: Paging) -> store.Page<Re
 fn Listing.reply(
   self,
   request: Request,
-  days: Days,
+  days: DateRange,
   filter: Filter,
   paging: Paging,
 ) -> RecordsView {
@@ -269,7 +198,7 @@ fn Listing.reply(
 fn list_register(
   _: SignedIn<Text>,
   request: Request,
-  days: Days,
+  days: DateRange,
   filter: Filter,
   paging: Paging,
 ) -> RecordsView {
@@ -279,7 +208,7 @@ fn list_register(
 fn list_conflicts(
   _: SignedIn<Text>,
   request: Request,
-  days: Days,
+  days: DateRange,
   filter: Filter,
   paging: Paging,
 ) -> RecordsView {
@@ -289,7 +218,7 @@ fn list_conflicts(
 fn list_unsettled(
   _: SignedIn<Text>,
   request: Request,
-  days: Days,
+  days: DateRange,
   filter: Filter,
   paging: Paging,
 ) -> RecordsView {

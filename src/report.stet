@@ -7,8 +7,8 @@ import time
 import server/http { Request, Response, SignedIn }
 import server/sheets
 import server/verbs { Verbs }
-import ./attendance { Days }
 import ./clock
+import ./date_range { DateRange }
 import ./entry { Entry }
 import ./keys
 import ./mark { Mark }
@@ -70,19 +70,19 @@ spec fn Listing.is_written_in(self, text: [u8], state: State) -> Bool {
     }
 }
 
-spec fn is_asked_for(slot: Slot, state: State, days: Days) -> Bool {
+spec fn is_asked_for(slot: Slot, state: State, days: DateRange) -> Bool {
   days.from <= slot.0 <= days.to and state.register.row(slot) is not none
 }
 
 // Each record of those days is in the file exactly once, and nothing else is.
-spec fn is_merged_file(text: [u8], listing: Listing, state: State, days: Days) -> Bool {
+spec fn is_merged_file(text: [u8], listing: Listing, state: State, days: DateRange) -> Bool {
   listing.is_written_in(text, state) and every slot: Slot {
     listing.slots.count_of(slot) == if is_asked_for(slot, state, days) { 1 } else { 0 }
   }
 }
 
 // People open this in a spreadsheet, which mustn't run an uploaded cell as a formula.
-fn sheet_of(state: State, days: Days, max_bytes: Int) -> csv.Writer {
+fn sheet_of(state: State, days: DateRange, max_bytes: Int) -> csv.Writer {
   claim if succeeds {
     any listing: Listing { is_merged_file(result.pending_text(), listing, state, days) }
   }
@@ -120,7 +120,7 @@ fn sheet_of(state: State, days: Days, max_bytes: Int) -> csv.Writer {
   sheet
 }
 
-fn download(_: SignedIn<Text>, request: Request, days: Days) -> Response {
+fn download(_: SignedIn<Text>, request: Request, days: DateRange) -> Response {
   strict.check_query(request, ["from", "to"])
   days.check()
   database.read(request, state => {

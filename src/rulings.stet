@@ -4,7 +4,6 @@ import json { Json }
 import time { Date }
 import server/http { Request, Response, SignedIn }
 import server/verbs { Verbs }
-import ./attendance { record_view, RecordView }
 import ./clock
 import ./entry { Objection }
 import ./mark { Mark, Status }
@@ -13,6 +12,7 @@ import ./settle
 import ./spaces
 import ./state { database, PeriodName, Slot, StudentId }
 import ./strict
+import ./views { record_view, RecordView }
 
 pub fn add_routes(edit router: http.Router<Text>) {
   router.write("POST /rulings", make)
