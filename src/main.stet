@@ -11,13 +11,15 @@ import server/members
 import server/saved_state
 import server/saved_state_disk
 import ./accounts
-import ./attendance
+import ./day_routes
 import ./keys
+import ./list_routes
 import ./old_ids
 import ./report
 import ./rulings
 import ./schedules
 import ./state { admin_role, database }
+import ./upload_routes
 
 fn add_routes(edit router: http.Router<Text>) {
   // Every route but these two needs a session or a key.
@@ -28,7 +30,9 @@ fn add_routes(edit router: http.Router<Text>) {
   }
 
   accounts.add_routes(edit router)
-  attendance.add_routes(edit router)
+  upload_routes.add_routes(edit router)
+  list_routes.add_routes(edit router)
+  day_routes.add_routes(edit router)
   keys.add_routes(edit router)
   report.add_routes(edit router)
   rulings.add_routes(edit router)
