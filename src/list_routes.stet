@@ -12,9 +12,9 @@ import ./student_records
 import ./views { record_view, RecordView }
 
 pub fn add_routes(edit router: http.Router<Text>) {
-  router.read("GET /register", list_register)
-  router.read("GET /conflicts", list_conflicts)
-  router.read("GET /unsettled", list_unsettled)
+  router.read("GET /register", list)
+  router.read("GET /conflicts", list)
+  router.read("GET /unsettled", list)
 }
 
 data RecordsView { records: List<RecordView>, next: Text? }
@@ -27,7 +27,27 @@ data Paging is http.Query { cursor: Text = "", limit: PageSize = 200 }
 data Filter { student: Text? }
 Filter is http.Query { null_is_none = false }
 
+// The three lists. Their names are those in their routes' paths.
 type Listing = register | conflicts | unsettled
+
+fn list(
+  _: SignedIn<Text>,
+  request: Request,
+  days: DateRange,
+  filter: Filter,
+  paging: Paging,
+) -> RecordsView {
+  strict.check_query(request, ["from", "to", "student", "cursor", "limit"])
+  days.check()
+  listing = Listing.from_name(request.route().trim_prefix("/"))
+    else panic("a list's route is named for its listing")
+  page = database.read(request, state => match filter.student {
+    some(student) => listing.page_of_student(state, student, days, paging)
+    none => listing.page_of_everyone(state, days, paging)
+  })
+
+  RecordsView { records: page.items, next: page.next }
+}
 
 fn Listing.has(self, entry: Entry) -> Bool {
   match self {
@@ -37,79 +57,31 @@ fn Listing.has(self, entry: Entry) -> Bool {
   }
 }
 
-fn Listing.page(self, state: State, days: DateRange, paging: Paging) -> store.Page<RecordView> {
-  (DateRange { from, to }, Paging { cursor, limit }) = (days, paging)
-  match self {
-    :register => state.register.all().from(from).through(to).page(cursor, limit, record_view)
-    :conflicts => {
-      rows = state.register.all_by(it => it.conflicts).from(from).through(to)
-      rows.page(cursor, limit, record_view)
-    }
-    :unsettled => {
-      rows = state.register.all_by(it => it.unsettled).from(from).through(to)
-      rows.page(cursor, limit, record_view)
-    }
-  }
-}
-
-fn Listing.reply(
+fn Listing.page_of_everyone(
   self,
-  request: Request,
+  state: State,
   days: DateRange,
-  filter: Filter,
   paging: Paging,
-) -> RecordsView {
-  strict.check_query(request, ["from", "to", "student", "cursor", "limit"])
-  days.check()
-  database.read(request, state => {
-    asked = filter.student else {
-      page = @page(state, days, paging)
-      return RecordsView { records: page.items, next: page.next }
-    }
+) -> store.Page<RecordView> {
+  (DateRange { from, to }, Paging { cursor, limit }) = (days, paging)
+  indexed = match self {
+    :register => return state.register.all().from(from).through(to).page(cursor, limit, record_view)
+    :conflicts => state.register.all_by(it => it.conflicts)
+    :unsettled => state.register.all_by(it => it.unsettled)
+  }
 
-    student = StudentId.of(spaces.trim(asked)) else return RecordsView { records: [], next: none }
-    page = student_records.page(
-      state,
-      student,
-      days.from,
-      days.to,
-      paging.cursor,
-      paging.limit,
-      entry => @has(entry),
-    )
-    RecordsView {
-      records: page.items.map(((slot, entry)) => record_view(slot, entry)),
-      next: page.next,
-    }
-  })
+  indexed.from(from).through(to).page(cursor, limit, record_view)
 }
 
-fn list_register(
-  _: SignedIn<Text>,
-  request: Request,
+fn Listing.page_of_student(
+  self,
+  state: State,
+  asked: Str,
   days: DateRange,
-  filter: Filter,
   paging: Paging,
-) -> RecordsView {
-  Listing.register.reply(request, days, filter, paging)
-}
-
-fn list_conflicts(
-  _: SignedIn<Text>,
-  request: Request,
-  days: DateRange,
-  filter: Filter,
-  paging: Paging,
-) -> RecordsView {
-  Listing.conflicts.reply(request, days, filter, paging)
-}
-
-fn list_unsettled(
-  _: SignedIn<Text>,
-  request: Request,
-  days: DateRange,
-  filter: Filter,
-  paging: Paging,
-) -> RecordsView {
-  Listing.unsettled.reply(request, days, filter, paging)
+) -> store.Page<RecordView> {
+  student = StudentId.of(spaces.trim(asked)) else return store.Page {}
+  (DateRange { from, to }, Paging { cursor, limit }) = (days, paging)
+  page = student_records.page(state, student, from, to, cursor, limit, entry => @has(entry))
+  store.Page { items: page.items.map(((slot, entry)) => record_view(slot, entry)), next: page.next }
 }
