@@ -225,7 +225,7 @@ pub proof fn Entry.merges_both_systems(self, register_marks: [Mark], desk_marks:
   claim is_merge_of(@merged, register_marks + desk_marks, @start)
 }
 
-pub proof fn files_can_be_swapped(entry: Entry, swapped: Entry) {
+pub proof fn systems_can_be_swapped(entry: Entry, swapped: Entry) {
   require swapped.start == entry.start
   require swapped.class_register == entry.front_desk, swapped.front_desk == entry.class_register
   claim swapped.merged == entry.merged

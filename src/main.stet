@@ -16,7 +16,7 @@ import ./keys
 import ./list_routes
 import ./old_ids
 import ./report
-import ./rulings
+import ./ruling_routes
 import ./schedules
 import ./state { admin_role, database }
 import ./upload_routes
@@ -35,7 +35,7 @@ fn add_routes(edit router: http.Router<Text>) {
   day_routes.add_routes(edit router)
   keys.add_routes(edit router)
   report.add_routes(edit router)
-  rulings.add_routes(edit router)
+  ruling_routes.add_routes(edit router)
   schedules.add_routes(edit router)
   router.health("/healthz", () => true)
 }

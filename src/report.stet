@@ -58,10 +58,10 @@ fn cells_of(slot: Slot, entry: Entry) -> List<Text> {
 }
 
 // The file's lines, and the student-period on each line after the header.
-spec data Listing { lines: List<List<Text>>, slots: List<Slot> }
+spec data FileLines { lines: List<List<Text>>, slots: List<Slot> }
 
 // Whether the text is CSV that reads back as the header and a line for each of the listed records.
-spec fn Listing.is_written_in(self, text: [u8], state: State) -> Bool {
+spec fn FileLines.is_written_in(self, text: [u8], state: State) -> Bool {
   csv.is_written_table(text, @lines, ',', true)
     and @lines.size == @slots.size + 1
     and @lines[0] == header
@@ -75,38 +75,38 @@ spec fn is_asked_for(slot: Slot, state: State, days: DateRange) -> Bool {
 }
 
 // Each record of those days is in the file exactly once, and nothing else is.
-spec fn is_merged_file(text: [u8], listing: Listing, state: State, days: DateRange) -> Bool {
-  listing.is_written_in(text, state) and every slot: Slot {
-    listing.slots.count_of(slot) == if is_asked_for(slot, state, days) { 1 } else { 0 }
+spec fn is_merged_file(text: [u8], file: FileLines, state: State, days: DateRange) -> Bool {
+  file.is_written_in(text, state) and every slot: Slot {
+    file.slots.count_of(slot) == if is_asked_for(slot, state, days) { 1 } else { 0 }
   }
 }
 
 // People open this in a spreadsheet, which mustn't run an uploaded cell as a formula.
 fn sheet_of(state: State, days: DateRange, max_bytes: Int) -> csv.Writer {
   claim if succeeds {
-    any listing: Listing { is_merged_file(result.pending_text(), listing, state, days) }
+    any file: FileLines { is_merged_file(result.pending_text(), file, state, days) }
   }
 
   var sheet = csv.Writer.for_people(',')
   sheet.write_row(header)
-  spec var listing = Listing { lines: [header], slots: [] }
-  proof csv.written_table_grows(sheet.pending_text(), "", listing.lines, 0, sheet)
+  spec var file = FileLines { lines: [header], slots: [] }
+  proof csv.written_table_grows(sheet.pending_text(), "", file.lines, 0, sheet)
   proof walks_compare_dates(days.from)
   proof walks_compare_dates(days.to)
   for row in state.register.all().from(days.from).through(days.to) {
-    invariant listing.is_written_in(sheet.pending_text(), state)
+    invariant file.is_written_in(sheet.pending_text(), state)
     invariant every slot: Slot {
       is_done = is_asked_for(slot, state, days) and not _rest.rows_left().has(slot)
-      listing.slots.count_of(slot) == if is_done { 1 } else { 0 }
+      file.slots.count_of(slot) == if is_done { 1 } else { 0 }
     }
 
     slot = row.key()
     cells = cells_of(slot, row.value())
     spec before = sheet.pending_text()
     sheet.write_row(cells)
-    spec lines = listing.lines + [cells]
+    spec lines = file.lines + [cells]
     proof csv.written_table_grows(sheet.pending_text(), before, lines, lines.size - 1, sheet)
-    spec listing = Listing { lines, slots: listing.slots + [slot] }
+    spec file = FileLines { lines, slots: file.slots + [slot] }
     if sheet.pending_bytes() > max_bytes {
       fail error.new(
         422,
@@ -116,7 +116,7 @@ fn sheet_of(state: State, days: DateRange, max_bytes: Int) -> csv.Writer {
     }
   }
 
-  proof listing_is_found(sheet.pending_text(), listing, state, days)
+  proof file_is_found(sheet.pending_text(), file, state, days)
   sheet
 }
 

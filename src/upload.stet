@@ -9,14 +9,14 @@ import ./mark { arrival_in, has_status, is_merge_of, Mark }
 import ./ruling { Ruling }
 import ./state { Schedule, Slot, State }
 
-pub data Refused { problems: List<Problem> }
+pub data RowsRefused { problems: List<Problem> }
 
 // How many student-periods an upload had, how many of those are now in conflict, and those whose
 // rulings it made lapse, in the register's order.
 pub data Summary { records: Int, conflicts: Int, lapsed: List<Slot> }
 
 // The schedule of each day in an upload that has one.
-type Days = Map<Date, Schedule>
+type SchedulesByDay = Map<Date, Schedule>
 
 // Whether a merged or a system's mark takes a row into account: the student isn't absent if the row
 // says otherwise, and hasn't arrived later than the row says.
@@ -199,10 +199,10 @@ pub fn apply(edit state: State, rows: [Row]) -> Summary {
     }
   }
 
-  days = days_of(state, rows)
-  problems = problems_with(rows, days)
-  if not problems.is_empty() { fail Refused { problems } }
-  entries = entries_of(rows, days)
+  schedules = schedules_for(state, rows)
+  problems = problems_with(rows, schedules)
+  if not problems.is_empty() { fail RowsRefused { problems } }
+  entries = entries_of(rows, schedules)
   summary = save(edit state, entries)
   prove every slot, uploaded in entries {
     is_recorded(state.register.row(slot), (old state).register.row(slot), rows, slot)
@@ -229,55 +229,55 @@ pub fn apply(edit state: State, rows: [Row]) -> Summary {
   summary
 }
 
-fn days_of(state: State, rows: [Row]) -> Days {
+fn schedules_for(state: State, rows: [Row]) -> SchedulesByDay {
   claim every row in rows {
     identical(result.get(row.slot.0), state.in_force_on(row.slot.0))
   }
 
-  var days = Days()
+  var schedules = SchedulesByDay()
   for date in Set.of(rows.map(row => row.slot.0)) {
-    if state.schedule_on(date) is some(schedule) { days[date] = schedule }
+    if state.schedule_on(date) is some(schedule) { schedules[date] = schedule }
   }
 
-  days
+  schedules
 }
 
-fn start_of(slot: Slot, days: Days) -> Minute? {
+fn start_of(slot: Slot, schedules: SchedulesByDay) -> Minute? {
   (date, _, period) = slot
-  (try days.get(date)).starts.get(period)
+  (try schedules.get(date)).starts.get(period)
 }
 
-fn problems_with(rows: [Row], days: Days) -> List<Problem> {
+fn problems_with(rows: [Row], schedules: SchedulesByDay) -> List<Problem> {
   claim result.is_empty() == every row in rows {
-    start_of(row.slot, days) is some(start) and row.mark.fits(start)
+    start_of(row.slot, schedules) is some(start) and row.mark.fits(start)
   }
 
   var problems = List<Problem>()
   for row in rows {
     if problems.size == max_problems { break }
-    message = problem_with(row, days) else continue
+    message = problem_with(row, schedules) else continue
     problems.push(Problem { file: row.source, line: row.line, message })
   }
 
   problems
 }
 
-fn problem_with(row: Row, days: Days) -> Text? {
+fn problem_with(row: Row, schedules: SchedulesByDay) -> Text? {
   (date, _, period) = row.slot
-  if not days.has(date) { return "no schedule is in force on {date}" }
-  start = start_of(row.slot, days) else return "the schedule for {date} has no period {period}"
+  if not schedules.has(date) { return "no schedule is in force on {date}" }
+  start = start_of(row.slot, schedules) else return "the schedule for {date} has no period {period}"
   if row.mark.fits(start) { return none }
   "the student is late, but arrived before the period's start at {clock.format(start)}"
 }
 
-fn entries_of(rows: [Row], days: Days) -> Map<Slot, Entry> {
+fn entries_of(rows: [Row], schedules: SchedulesByDay) -> Map<Slot, Entry> {
   claim every row in rows {
     result.get(row.slot) is some(entry)
       and honors(mark_from(entry, row.source), row.mark, entry.start)
   }
 
   claim every slot, _ in result { rows.any(row => row.slot == slot) }
-  claim every slot, entry in result { start_of(slot, days) == entry.start }
+  claim every slot, entry in result { start_of(slot, schedules) == entry.start }
   claim every _, entry in result { entry.ruling is none }
   claim every slot, entry in result { holds_rows(entry, rows, slot) }
 
@@ -290,7 +290,7 @@ fn entries_of(rows: [Row], days: Days) -> Map<Slot, Entry> {
 
     invariant every slot, entry in entries { holds_rows(entry, rows[..done], slot) }
 
-    start = start_of(row.slot, days) else panic("a row without a start was refused")
+    start = start_of(row.slot, schedules) else panic("a row without a start was refused")
     single = Entry.of(row.source, row.mark, start)
     spec added = single
     combined = entries.get(row.slot)?.combined_with(single) else single

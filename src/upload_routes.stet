@@ -26,10 +26,10 @@ pub fn add_routes(edit router: http.Router<Text>) {
   })
 }
 
-data Refusal is Json { error: Text, message: Text, problems: List<Problem> }
+data BadRowsView is Json { error: Text, message: Text, problems: List<Problem> }
 
 fn refuse(problems: [Problem]) -> Response {
-  refusal = Refusal {
+  refusal = BadRowsView {
     error: "bad_rows",
     message: "Nothing was saved. Mend these lines, and upload both files again.",
     problems: problems.first_items(max_problems),

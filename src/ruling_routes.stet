@@ -8,7 +8,7 @@ import ./clock
 import ./entry { Objection }
 import ./mark { Mark, Status }
 import ./ruling { Reason, Ruling }
-import ./settle
+import ./ruling_changes { RulingRefused }
 import ./spaces
 import ./state { database, PeriodName, Slot, StudentId }
 import ./strict
@@ -19,7 +19,7 @@ pub fn add_routes(edit router: http.Router<Text>) {
   router.write("POST /rulings/withdraw", withdraw)
 }
 
-type Periods = List<Text> where 1 <= it.size <= 100
+type NamedPeriods = List<Text> where 1 <= it.size <= 100
 
 // The records that a request names, once each and in the register's order.
 fn slots_named(student_id: Str, date: Date, periods: [Text]) -> List<Slot> {
@@ -44,7 +44,7 @@ fn slots_named(student_id: Str, date: Date, periods: [Text]) -> List<Slot> {
 data NewRuling is Json {
   student: Text,
   date: Date,
-  periods: Periods,
+  periods: NamedPeriods,
   status: Status,
   arrival: Text?,
   reason: Reason,
@@ -59,7 +59,7 @@ fn NewRuling.mark(self) -> Mark {
 }
 
 data Ruled is Json { records: List<RecordView> }
-data Refusal is Json { error: Text, message: Text }
+data ObjectionView is Json { error: Text, message: Text }
 
 table explain(objection: Objection) -> Str {
   :is_excused      => "a system excuses the student, so they can't be ruled absent"
@@ -67,9 +67,9 @@ table explain(objection: Objection) -> Str {
   :is_before_start => "the arrival is before the period's start"
 }
 
-fn refuse(refused: settle.Refused) -> Response {
+fn refuse(refused: RulingRefused) -> Response {
   message = "Nothing was saved. In period {refused.period}, {explain(refused.objection)}."
-  http.json(409, json.encode(Refusal { error: "conflict", message }))
+  http.json(409, json.encode(ObjectionView { error: "conflict", message }))
 }
 
 fn make(caller: SignedIn<Text>, request: Request, new: NewRuling) -> Response {
@@ -80,7 +80,7 @@ fn make(caller: SignedIn<Text>, request: Request, new: NewRuling) -> Response {
     member =
       tx.members.get(tx.user_id) else panic("a write checks that its caller is still a member")
     ruling = Ruling { mark, reason: new.reason, by: member.name, at: tx.now }
-    records = settle.rule(edit state, slots, ruling) catch settle.Refused(refused) {
+    records = ruling_changes.rule(edit state, slots, ruling) catch RulingRefused(refused) {
       return refuse(refused)
     }
 
@@ -88,13 +88,13 @@ fn make(caller: SignedIn<Text>, request: Request, new: NewRuling) -> Response {
   })
 }
 
-data Withdrawal is Json { student: Text, date: Date, periods: Periods }
+data Withdrawal is Json { student: Text, date: Date, periods: NamedPeriods }
 
 fn withdraw(caller: SignedIn<Text>, request: Request, withdrawal: Withdrawal) -> Response {
   strict.check_query(request, [])
   slots = slots_named(withdrawal.student, withdrawal.date, withdrawal.periods)
   database.write(request, caller, (state, _) => {
-    settle.withdraw(edit state, slots)
+    ruling_changes.withdraw(edit state, slots)
     http.empty(204)
   })
 }

@@ -5,7 +5,7 @@ import ./mark { Mark }
 import ./ruling { Ruling }
 import ./state { PeriodName, Slot, State }
 
-pub data Refused { period: PeriodName, objection: Objection }
+pub data RulingRefused { period: PeriodName, objection: Objection }
 
 // The rulings that the office may make. It mustn't use `objection_to`, which it checks.
 spec fn may_rule(stored: Entry?, mark: Mark) -> Bool {
@@ -48,7 +48,7 @@ pub fn rule(edit state: State, slots: [Slot], ruling: Ruling) -> List<(Slot, Ent
 
   for slot in slots {
     if stored(state, slot).objection_to(ruling.mark) is some(objection) {
-      fail Refused { period: slot.2, objection }
+      fail RulingRefused { period: slot.2, objection }
     }
   }
 
