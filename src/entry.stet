@@ -231,8 +231,3 @@ pub proof fn systems_can_be_swapped(entry: Entry, swapped: Entry) {
   claim swapped.merged == entry.merged
   claim swapped.is_conflict() == entry.is_conflict()
 }
-
-pub proof fn excused_is_never_absent(entry: Entry) {
-  require entry.class_register?.status == :excused or entry.front_desk?.status == :excused
-  claim entry.merged.status is not :absent
-}

@@ -81,7 +81,8 @@ pub proof fn sources_can_be_swapped(a: Mark, b: Mark, start: Minute) {
   claim merge(a, b, start) == merge(b, a, start)
 }
 
-// With the lemma above, these make the order and the repeats of a file's rows irrelevant.
+// With the lemma above, these make the order and the repeats of the marks irrelevant. The lemmas on
+// `is_merge_of` say that too, but not of an old stored excuse that still has its placeholder.
 pub proof fn grouping_and_repeats_are_ignored(a: Mark, b: Mark, c: Mark, start: Minute) {
   require a.fits(start), b.fits(start), c.fits(start)
   claim merge(merge(a, b, start), c, start) == merge(a, merge(b, c, start), start)

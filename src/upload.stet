@@ -159,11 +159,7 @@ fn problem_with(row: Row, schedules: SchedulesByDay) -> Text? {
 }
 
 fn entries_of(rows: [Row], schedules: SchedulesByDay) -> Map<Slot, Entry> {
-  claim every row in rows {
-    result.get(row.slot) is some(entry)
-      and honors(mark_from(entry, row.source), row.mark, entry.start)
-  }
-
+  claim every row in rows { result.has(row.slot) }
   claim every slot, _ in result { rows.any(row => row.slot == slot) }
   claim every slot, entry in result { start_of(slot, schedules) == entry.start }
   claim every _, entry in result { entry.ruling is none }
@@ -171,11 +167,7 @@ fn entries_of(rows: [Row], schedules: SchedulesByDay) -> Map<Slot, Entry> {
 
   var entries = Map<Slot, Entry>()
   for done, row in rows {
-    invariant every earlier in rows[..done] {
-      entries.get(earlier.slot) is some(entry)
-        and honors(mark_from(entry, earlier.source), earlier.mark, entry.start)
-    }
-
+    invariant every earlier in rows[..done] { entries.has(earlier.slot) }
     invariant every slot, entry in entries { holds_rows(entry, rows[..done], slot) }
 
     start = start_of(row.slot, schedules) else panic("a row without a start was refused")

@@ -2,7 +2,7 @@
 // that it checks, even where the two look alike.
 part of upload
 
-// Whether a merged or a system's mark takes a row into account: the student isn't absent if the row
+// Whether a merged mark takes a row into account: the student isn't absent if the row
 // says otherwise, and hasn't arrived later than the row says.
 spec fn honors(kept: Mark?, given: Mark, start: Minute) -> Bool {
   kept is some(mark)
