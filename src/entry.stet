@@ -8,8 +8,9 @@ import ./ruling { Ruling }
 // The two systems. Their names are those of the upload form's fields.
 pub type Source = class_register | front_desk
 
-// For each system, whether its rows have an excuse.
-pub data Excuses { class_register: Bool = false, front_desk: Bool = false }
+// For each system, whether it has an excuse that its mark doesn't show, since another row of the
+// same file outranked it.
+pub data OutrankedExcuses { class_register: Bool = false, front_desk: Bool = false }
 
 // Each system's own mark is kept, so that a later upload can correct one and keep the other.
 // Stored entries are checked as they're read, so a change to `merge` needs an upgrade for them.
@@ -19,9 +20,7 @@ pub type Entry {
   pub readonly front_desk: Mark?,
   pub readonly merged: Mark,
   pub readonly ruling: Ruling? = none,
-
-  // The excuses that the marks don't show, since another row of the same file outranked them.
-  pub readonly outranked: Excuses = Excuses {},
+  pub readonly outranked: OutrankedExcuses = OutrankedExcuses {},
 }
   where fits(class_register, start)
     and fits(front_desk, start)
@@ -49,54 +48,70 @@ fn merge_known(a: Mark?, b: Mark?, start: Minute) -> Mark? {
   if a is some(first) and b is some(second) { merge(first, second, start) } else { a else b }
 }
 
-// A placeholder has to go first, or it would make a late row beside it present.
-fn merge_rows(a: Mark?, b: Mark?, start: Minute) -> Mark? {
-  merge_known(a?.without_placeholder(start), b?.without_placeholder(start), start)
-}
-
 fn mark_reported(ruling: Ruling?, merged: Mark) -> Mark {
   if ruling is some(made) and not made.is_lapsed { made.mark } else { merged }
 }
 
-fn Entry.new(start: Minute, class_register: Mark?, front_desk: Mark?, excuses: Excuses) -> Entry {
-  require fits(class_register, start), fits(front_desk, start)
+// What one system's newest rows say: their merge, and whether any of them is an excuse. An entry is
+// built from these, and `Entry.record_from` gives them back.
+data SystemRecord { mark: Mark, has_excuse: Bool }
+
+fn has_outranked_excuse(record: SystemRecord?) -> Bool {
+  record is some(SystemRecord { mark: Mark { status: :present | :late, .. }, has_excuse: true })
+}
+
+// Merges one system's rows. A placeholder has to go first, or it would make a late row beside it
+// present.
+fn merge_rows(a: SystemRecord?, b: SystemRecord?, start: Minute) -> SystemRecord? {
+  (first, second) = (a?.mark.without_placeholder(start), b?.mark.without_placeholder(start))
+  SystemRecord {
+    mark: try merge_known(first, second, start),
+    has_excuse: a?.has_excuse == true or b?.has_excuse == true,
+  }
+}
+
+fn Entry.new(start: Minute, register: SystemRecord?, desk: SystemRecord?) -> Entry {
+  require fits(register?.mark, start), fits(desk?.mark, start)
 
   // Every new entry is made here, so none has a status that neither system gave.
-  claim result.merged.status == class_register?.status or result.merged.status == front_desk?.status
+  claim result.merged.status == register?.mark.status or result.merged.status == desk?.mark.status
 
   // A mark that an earlier release stored may have a placeholder, just as a row may.
-  register = class_register?.without_placeholder(start)
-  desk = front_desk?.without_placeholder(start)
-  merged = merge_known(register, desk, start) else panic("an entry has a mark")
-  outranked = Excuses {
-    class_register: excuses.class_register and register?.status is some(:present | :late),
-    front_desk: excuses.front_desk and desk?.status is some(:present | :late),
+  class_register = register?.mark.without_placeholder(start)
+  front_desk = desk?.mark.without_placeholder(start)
+  merged = merge_known(class_register, front_desk, start) else panic("an entry has a mark")
+  outranked = OutrankedExcuses {
+    class_register: has_outranked_excuse(register),
+    front_desk: has_outranked_excuse(desk),
   }
 
-  Entry { start, class_register: register, front_desk: desk, merged, outranked }
+  Entry { start, class_register, front_desk, merged, outranked }
 }
 
 pub fn Entry.of(source: Source, mark: Mark, start: Minute) -> Entry {
   require mark.fits(start)
 
+  record = SystemRecord { mark, has_excuse: mark.status is :excused }
   match source {
-    :class_register => Entry(start, mark, none, Excuses {})
-    :front_desk => Entry(start, none, mark, Excuses {})
+    :class_register => Entry(start, record, none)
+    :front_desk => Entry(start, none, record)
   }
 }
 
-// Whether each system's newest rows include an excuse, whatever they were merged into.
-pub fn Entry.excuses(self) -> Excuses {
-  Excuses {
-    class_register: @class_register?.status == :excused or @outranked.class_register,
-    front_desk: @front_desk?.status == :excused or @outranked.front_desk,
+fn Entry.record_from(self, source: Source) -> SystemRecord? {
+  (mark, is_outranked) = match source {
+    :class_register => (try @class_register, @outranked.class_register)
+    :front_desk => (try @front_desk, @outranked.front_desk)
   }
+
+  SystemRecord { mark, has_excuse: mark.status is :excused or is_outranked }
 }
 
+// Whether either system's newest rows include an excuse, whatever they were merged into.
 pub fn Entry.has_excuse(self) -> Bool {
   claim if result { @reported().status is not :absent }
 
-  @excuses().class_register or @excuses().front_desk
+  @record_from(:class_register)?.has_excuse == true or @record_from(:front_desk)?.has_excuse == true
 }
 
 // Combines two entries as rows of one upload. If a file has a student-period twice, both rows
@@ -106,57 +121,50 @@ pub fn Entry.combined_with(self, other: Entry) -> Entry {
 
   Entry(
     @start,
-    merge_rows(@class_register, other.class_register, @start),
-    merge_rows(@front_desk, other.front_desk, @start),
-    Excuses {
-      class_register: @excuses().class_register or other.excuses().class_register,
-      front_desk: @excuses().front_desk or other.excuses().front_desk,
-    },
+    merge_rows(@record_from(:class_register), other.record_from(:class_register), @start),
+    merge_rows(@record_from(:front_desk), other.record_from(:front_desk), @start),
   )
 }
 
-// What the class register said in one entry, with what the front desk said in another.
-fn Entry.of_systems(register: Entry, desk: Entry) -> Entry {
-  require register.start == desk.start
+// This entry's record from each system, or the other's where it has none. It has no ruling.
+fn Entry.laid_over(self, other: Entry) -> Entry {
+  require @start == other.start
 
-  excuses = Excuses {
-    class_register: register.excuses().class_register,
-    front_desk: desk.excuses().front_desk,
-  }
-
-  Entry(register.start, register.class_register, desk.front_desk, excuses)
+  Entry(
+    @start,
+    @record_from(:class_register) else other.record_from(:class_register),
+    @record_from(:front_desk) else other.record_from(:front_desk),
+  )
 }
 
-// Applies a later upload. A system's new mark replaces its old one, which stays if there's none.
+// Applies a later upload. A system's new record replaces its old one, which stays if there's none.
+// Any ruling is kept, but lapses for good if `makes_ruling_lapse` says so.
 pub fn Entry.updated_by(self, newer: Entry) -> Entry {
   require @start == newer.start
 
-  updated = Entry.of_systems(
-    if newer.class_register is none { self } else { newer },
-    if newer.front_desk is none { self } else { newer },
-  )
+  updated = newer.laid_over(self)
   ruling = @ruling else return updated
-
-  // Dropping a placeholder that an earlier release stored tells the office nothing new.
-  is_news = updated.class_register != @class_register?.without_placeholder(@start)
-    or updated.front_desk != @front_desk?.without_placeholder(@start)
-  is_lapsed = ruling.is_lapsed
-    or (is_news and updated.merged != ruling.mark)
-    or (ruling.mark.status is :absent and updated.has_excuse())
+  is_lapsed = ruling.is_lapsed or makes_ruling_lapse(self, updated, ruling.mark)
   Entry { ..updated, ruling: Ruling { ..ruling, is_lapsed } }
 }
 
-// Takes another entry's marks as an upload would, but only for a system that this one lacks.
-pub fn Entry.filled_in_by(self, other: Entry) -> Entry {
-  require @start == other.start
+// A ruling lapses when a system has news and the merge then differs from the ruling. One of absent
+// also lapses when there's an excuse, even an outranked one.
+fn makes_ruling_lapse(before: Entry, after: Entry, ruled: Mark) -> Bool {
+  // Dropping a placeholder that an earlier release stored tells the office nothing new.
+  is_news = after.class_register != before.class_register?.without_placeholder(before.start)
+    or after.front_desk != before.front_desk?.without_placeholder(before.start)
+  (is_news and after.merged != ruled) or (ruled.status is :absent and after.has_excuse())
+}
 
-  if @class_register is none and other.class_register is not none {
-    @updated_by(Entry.of_systems(other, self))
-  } else if @front_desk is none and other.front_desk is not none {
-    @updated_by(Entry.of_systems(self, other))
-  } else {
-    self
-  }
+// Only old_ids.stet needs this, for a record that moves here from an untrimmed id. It counts as an
+// upload, but only for a system that this entry lacks.
+pub fn Entry.filled_in_by_moved(self, moved: Entry) -> Entry {
+  require @start == moved.start
+
+  fills_a_gap = (@class_register is none and moved.class_register is not none)
+    or (@front_desk is none and moved.front_desk is not none)
+  if fills_a_gap { @updated_by(@laid_over(moved)) } else { self }
 }
 
 // Why the office can't rule that a record is to have some mark.

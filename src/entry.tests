@@ -43,7 +43,8 @@ test "an old excuse's early time doesn't cancel a late row that it's combined wi
 }
 
 test "an old entry that has nothing to fill in stays just as it is" {
-  expect saved_with_placeholder().filled_in_by(both(absent, absent)) == saved_with_placeholder()
+  expect saved_with_placeholder().filled_in_by_moved(both(absent, absent))
+    == saved_with_placeholder()
 }
 
 test "a conflict needs a person, unless it's absent against excused or late against late" {

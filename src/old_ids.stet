@@ -95,7 +95,7 @@ fn move_to(edit state: State, home: Slot) {
   }
 
   moved = gathered else return
-  state.register.put(home, state.register.get(home)?.filled_in_by(moved) else moved)
+  state.register.put(home, state.register.get(home)?.filled_in_by_moved(moved) else moved)
 }
 
 // Whether a record of a period with this start belongs in this slot, but is under an untrimmed id.

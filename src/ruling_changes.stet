@@ -1,6 +1,6 @@
 // Puts the office's rulings on the stored records, and takes them off.
 import error
-import ./entry { Entry, Excuses, Objection }
+import ./entry { Entry, Objection, OutrankedExcuses }
 import ./mark { Mark }
 import ./ruling { Ruling }
 import ./state { PeriodName, Slot, State }
@@ -13,7 +13,7 @@ spec fn may_rule(stored: Entry?, mark: Mark) -> Bool {
   statuses = (entry.class_register?.status, entry.front_desk?.status)
   statuses is not (some(:late), some(:late)) and match mark {
     Mark { status: :absent, .. } => statuses is not ((some(:excused), _) | (_, some(:excused)))
-      and entry.outranked == Excuses {}
+      and entry.outranked == OutrankedExcuses {}
     Mark { status: :late, arrival: some(time) } => entry.start <= time
     else => true
   }

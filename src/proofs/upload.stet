@@ -5,9 +5,9 @@ spec fn holds_rows(entry: Entry, rows: [Row], slot: Slot) -> Bool {
   opaque
 
   entry.is_made_from(marks_in(rows, slot, :class_register), marks_in(rows, slot, :front_desk))
-    and entry.excuses().class_register
-      == has_status(marks_in(rows, slot, :class_register), :excused)
-    and entry.excuses().front_desk == has_status(marks_in(rows, slot, :front_desk), :excused)
+    and every source: Source {
+      has_excuse_from(entry, source) == has_status(marks_in(rows, slot, source), :excused)
+    }
 }
 
 proof fn one_more_row(rows: [Row], row: Row, slot: Slot, source: Source) {

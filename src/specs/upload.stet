@@ -59,9 +59,9 @@ spec fn has_a_given_status(stored: Entry?, before: Entry?, rows: [Row], slot: Sl
 
 spec fn has_excuse_from(stored: Entry?, source: Source) -> Bool {
   entry = stored else return false
-  match source {
-    :class_register => entry.excuses().class_register
-    :front_desk => entry.excuses().front_desk
+  mark_from(entry, source)?.status == :excused or match source {
+    :class_register => entry.outranked.class_register
+    :front_desk => entry.outranked.front_desk
   }
 }
 
