@@ -68,46 +68,73 @@ pub State is saved_state.Stored {
   keeps_members = true
 
   fn rules(before: State, after: State, edit tx: saved_state.Tx) {
-    State { schedules, register } = after  // A new table won't compile until it's listed here.
+    // A new table won't compile until it's listed here.
+    State { schedules: _, register: _ } = after
 
-    // A record that has moved to its trimmed id isn't lost.
-    none_lost = tx.role >= admin_role or register.all_changes(before.register, (slot, _, entry) => {
-      entry is not none or (trimmed_slot(slot) is some(home) and register.has(home))
-    })
-
+    none_lost = tx.role >= admin_role or loses_no_record(before, after)
     kept_none_lost = tx.keeps_rule("only the admin can remove a record", none_lost)
     proved require kept_none_lost
 
-    bells_stay = schedules.all_changes(before.schedules, (from, _, _) => {
-      after.day_in_the_way(from, before.schedule_on(from)) is none
-    })
-
+    bells_stay = keeps_recorded_bells(before, after)
     kept_bells_stay =
       tx.keeps_rule("a period's start can't change on a day that has records", bells_stay)
     proved require kept_bells_stay
 
     tx.guard_rule(
       "there are at most 5,000 schedules",
-      schedules.size() <= max(5_000, before.schedules.size()),
+      has_room_for_schedules(before, after),
       message: "There are too many schedules.",
     )
 
-    var grown_days = Set<Date>()
-    _ = register.all_changes(before.register, (slot, was, _) => {
-      if was is none { grown_days.add(slot.0) }
-      true
-    })
-
     tx.guard_rule(
       "a day has at most 100,000 records",
-      grown_days.all(day => {
-        register.count_under(day) <= max(max_records_in_a_day, before.register.count_under(day))
-      }),
+      has_room_for_records(before, after),
       message: "A day can have at most 100,000 records. Nothing was saved.",
     )
 
+    // Every record keeps the start that its day's schedule gives. This is proved, and never runs.
     if not tx.skips_proof {
       proved require if before.is_valid() { after.is_valid() }
     }
   }
+}
+
+fn loses_no_record(before: State, after: State) -> Bool {
+  after.register.all_changes(before.register, (slot, _, entry) => {
+    entry is not none or after.has_record_moved_from(slot)
+  })
+}
+
+// old_ids.stet takes records away from untrimmed ids. One isn't lost if its trimmed id has a
+// record.
+fn State.has_record_moved_from(self, slot: Slot) -> Bool {
+  trimmed_slot(slot) is some(home) and @register.has(home)
+}
+
+fn keeps_recorded_bells(before: State, after: State) -> Bool {
+  after.schedules.all_changes(before.schedules, (from, _, _) => {
+    after.day_in_the_way(from, before.schedule_on(from)) is none
+  })
+}
+
+fn has_room_for_schedules(before: State, after: State) -> Bool {
+  after.schedules.size() <= max(5_000, before.schedules.size())
+}
+
+// Whether each day that gains a record is within its limit. An upload can add 100,000 to one day,
+// so a day that fits isn't counted again.
+fn has_room_for_records(before: State, after: State) -> Bool {
+  var days_that_fit = Set<Date>()
+  after.register.all_changes(before.register, ((day, _, _), was, _) => {
+    if was is not none or days_that_fit.has(day) { return true }
+    fits = after.register.count_under(day) <= before.most_records_on(day)
+    if fits { days_that_fit.add(day) }
+    fits
+  })
+}
+
+// An earlier release let a day grow past the limit. Such a day can't grow further, but it may stay
+// as large as it is, or old_ids.stet couldn't move its records and the server wouldn't start.
+fn State.most_records_on(self, day: Date) -> Int {
+  max(max_records_in_a_day, @register.count_under(day))
 }
