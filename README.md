@@ -25,11 +25,14 @@ NOTES.md lists the rules that must always hold, and the finer points.
 
 ## Running it
 
+Build the server, and start it:
+
     stet build
     ADMIN_NAME=admin ADMIN_PASSWORD='a long password' tmp/main
 
 The admin is added on the first start. `HOST` and `PORT` default to 127.0.0.1:8080, and `DATA`, the
-folder for its data, to `data`. In another terminal:
+folder for its data, to `data`. In another terminal, sign in, enter a bell schedule, upload two
+exports, and then read the conflicts and the merged file:
 
     URL=http://127.0.0.1:8080
     TOKEN=$(curl -s $URL/login --json '{"name": "admin", "password": "a long password"}' |
@@ -171,94 +174,61 @@ which is over a year for 2,000 students. Past that it gets 422, so ask for fewer
   accent as a separate character, and then one's excuse doesn't cover the other's absence. An invisible
   direction mark (U+200E) beside an id makes a second student too.
 - **The server can't tell which system a file came from.** It accepts the same file as both exports,
-  and it accepts the merged file as an export. Either replaces what that system had said. If two files
-  are sent the wrong way round, their records stay under the wrong system until that day is deleted.
+  and it accepts the merged file as an export. Each file replaces what its field's system had said. If
+  two files are sent the wrong way round, their records stay under the wrong system until that day is
+  deleted.
 - **An `Idempotency-Key` is good for one upload.** Any upload under a key that its sender has used in
   the past day gets 409 `already_done` and isn't saved, even if its rows are different. Only a file
   that can't be read gets its own refusal first. So send a correction under a new key.
 - **A ruling is accepted even if its record has changed since the member looked.** It then stands,
-  though the same upload would have made it lapse a moment later.
+  even if that change would have made it lapse had the ruling come first.
 
 ## What's proved, and what's tested
 
-The proofs cover the steps below, for all inputs. They share these gaps:
+The compiler proves these steps for all inputs:
 
-- The code that takes a request apart and passes it from step to step is only tested. So is what the
-  three lists show.
-- They take the store library's word for how its tables behave, and don't promise that a request
-  finishes, or fits the limits on size.
+- **Reading.** In a file that's accepted, each CSV row below the header that isn't blank is read once,
+  with its own student, date, period and status. Only the spaces at a cell's ends are taken off.
+- **Accepting.** Rows that have been read are refused just when one doesn't fit its day's schedule, and
+  then nothing changes.
+- **Merging.** Each student-period in an upload is stored once, with the status and arrival that the
+  rules above give. No other record changes. If it's new, or is in both files, swapping the files gives
+  the same merge.
+- **Excuses and lateness.** Whatever the order of uploads and rulings, nobody is reported absent while a
+  system's newest rows excuse them, and two late times give the earlier one. Late minutes are counted
+  from the start in that day's schedule, and are never negative.
+- **Rulings.** A valid ruling or withdrawal is refused just for the causes given above. Otherwise it
+  changes just the records that it names. A ruling is reported while it stands. An upload makes it
+  lapse just as described above, and its record then counts as unsettled.
+- **An upload's reply** counts just the rulings that it made lapse, and names the first 100 in order. It
+  has no reasons if the server takes the caller for a key.
+- **The merged file** has one line for each record of the days that were asked for, which says what's
+  reported, apart from any `'` that guards a formula. It has nothing else but the header.
+- **Routes.** All but `POST /login` and `GET /healthz` are declared to need a session or a key. None
+  moves or drops a period on a day that has records, or lets anyone but an admin delete a student-period.
 
-Proved:
+The proofs take the store library's word for how its tables behave. They don't promise that a request
+finishes, or that it fits the limits on size. The limits on a day's records and on the number of
+schedules are checked at every write.
 
-- **Reading an export.** If a file is accepted, each line below the header that isn't blank becomes
-  one row, with that line's student, date, period and status. It has the line's arrival too, unless
-  the status is absent. Only the spaces at a cell's ends are taken off, so ids that differ in any
-  other way stay different. As in any CSV, a line that's inside quotes is part of a cell, and isn't a
-  row. Which files are accepted, including that stray quotes can't hide a row, is only tested. So are
-  times that aren't written as HH:MM.
-- **Accepting rows.** Once its files are read, an upload is refused just when a row's period isn't in
-  its day's schedule, or a late row's arrival is before the period's start. Then nothing changes.
-- **Merging.** Each student-period in an upload is stored once, and no other record changes. Its rows
-  are merged by the precedence. If one system sent no row, its earlier record counts instead. So with
-  one row in each file, excused and absent give excused, late and excused give late, and two late
-  times give the earlier one. The merge never has a status that neither system gave, and isn't absent
-  if a row of that upload says otherwise. A later upload can still replace its own system's excuse
-  with an absence.
-- **Swapping the two files,** even with their rows reordered or repeated, doesn't change whether the
-  rows are accepted. Nor does it change the merge or the conflict of a student-period that's new, or
-  is in both files. But each file replaces its own system's record, so a swap can change a stored
-  record that's in only one file, and can make a ruling lapse.
-- **Making and withdrawing rulings.** A ruling whose fields are valid is refused just when a record is
-  missing, or for one of the three causes of a 409 above. A withdrawal is refused just when a record
-  has no ruling. A refusal changes nothing. Otherwise each named record gets or loses its ruling, and
-  nothing else changes.
-- **Lapsing.** All that an upload can do to a ruling is to make it lapse. That happens in just two
-  cases. Either the ruling is absent and a row brings an excuse, or a system's status or arrival changes
-  or is new, and the merge then differs from the ruling. Dropping an excuse's early time doesn't count
-  as a change.
-- **Excuses.** After an upload, a record knows of a system's excuse just if one of that system's rows
-  was an excuse, or it sent none and one was known before. Rulings and withdrawals don't change that.
-- **An upload's `lapsed_records`** are just the records whose rulings it made lapse, once each and
-  sorted by date, student and period, or the first 100 of them. `lapsed` is their full number. Their
-  reasons are left out whenever the server takes the caller for a key. Telling a key from staff is
-  only tested, as are the records' other fields, and that `GET /register` has the same order.
-- **What's reported** is the ruling while it stands, and otherwise the merge. Whatever the order of
-  rulings and uploads, nobody is reported absent while the record knows of an excuse, and two late
-  times give the earlier one. A record whose ruling has lapsed counts as unsettled.
-- **Late minutes** are the reported arrival minus the period's start, and are never negative. For any
-  record that was saved through these routes, the start is the one in that day's schedule.
-- **The merged file** has the header, exactly one line for each record of the days that were asked
-  for, and nothing else, so no reason. With no dates, it has every day. Each line has that record's
-  student, date, period, reported status and arrival, and late minutes, apart from any `'` that's added
-  to guard a formula. The order of the lines, and that only a file that's too large is refused, are
-  only tested.
-- **Routes.** Each one but `POST /login` and `GET /healthz` is declared to need a session or a key.
-  None moves or drops a period on a day that has records, or removes a record for anyone but an admin,
-  unless its id is untrimmed and the trimmed id has a record.
+The rest is only tested:
 
-Checked as it runs: each stored record is the merge of its two systems' records, no day grows past
-100,000 records, and there are at most 5,000 schedules. The rules on moving a period and removing a
-record are checked at each write too.
+- **The code between those steps,** which takes a request apart and sends the reply. The whole server is
+  compared with a plain model, over random series of uploads, rulings and other changes.
+- **Which files are accepted,** including stray quotes, times that aren't written as HH:MM, and what a
+  refusal says. So is refusing a query name or a body that a route doesn't take.
+- **Which records are conflicts** and which of those need a person, what the three lists show, the rest
+  of an upload's reply, and the order of the merged file's lines.
+- **Crashes, disk faults and races.** An upload, a ruling or a withdrawal is saved whole or not at all,
+  and isn't lost once it's acknowledged.
+- **Who may do what.** That covers signing in, telling a key from staff, removing members, and keeping
+  reasons out of the log and away from keys and strangers.
+- **The largest upload and the largest day,** which test/run.py tries on the built server.
 
-Only tested:
+To run the proofs and the tests:
 
-- What joins the proved parts: taking the two files from the form, handing all their rows to the
-  merge, handing its lapsed records to the reply, reading a ruling or a schedule from its request, and
-  sending the merged file. The whole server is compared with a plain model, over series of uploads,
-  rulings, withdrawals, schedule changes, deleted days, power cuts and starts on old records.
-- Which records count as conflicts and which of those need a person, the three lists, finding one
-  student's records, the other counts in an upload's reply, and the order of a ruling's refusals.
-- Which line a bad byte is blamed on, and which days a refused change of schedule names.
-- That an upload, a ruling or a withdrawal is saved whole or not at all through crashes and disk
-  faults, and is never lost once it's acknowledged. Also uploads that race with each other, a ruling,
-  a new schedule or a delete, and crashes while old records move.
-- That a query name or a body that a route doesn't take is refused, and changes nothing.
-- That a reason is never logged, and that no reply to a key or a stranger depends on one.
-- Signing in, which staff and keys may use each route, and that no reply to a stranger, a removed
-  member or a revoked key depends on what was uploaded.
-- Who may remove whom, that the newest admin stays, and that every route refuses a removed admin.
-- The largest upload, and deleting the largest day, each with the longest ruling on every record.
-  test/run.py tries those, and the largest cell, on the built server.
+    stet prove --thorough
+    stet test --thorough --scripts
 
 ## Data from an earlier release
 
