@@ -51,6 +51,7 @@ fn move_batch(edit state: State, homes: [Slot]) {
   claim if (old state).is_valid() { state.is_valid() }
 
   for home in homes {
+    // Each move keeps the claims true. That needs the second fact: no move fills an untrimmed id.
     invariant loses_none(state, old state) and changes_no_other(state, old state)
     invariant every slot: Slot {
       if trimmed_slot(slot) is not none and state.register.row(slot) is not none {

@@ -95,7 +95,8 @@ spec fn keeps_ruling(stored: Entry?, before: Entry?) -> Bool {
   ruling = was.ruling else return entry.ruling is none
   is_overtaken = (has_news(entry, was, :class_register) or has_news(entry, was, :front_desk))
     and entry.merged != ruling.mark
-  is_excused = ruling.mark.status is :absent and entry.has_excuse()
+  is_excused = ruling.mark.status is :absent
+    and any source: Source { has_excuse_from(entry, source) }
   entry.ruling == Ruling { ..ruling, is_lapsed: ruling.is_lapsed or is_overtaken or is_excused }
 }
 
